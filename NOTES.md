@@ -1,0 +1,19 @@
+# Notes
+
+## Open questions
+- SPEC.md gives neither the old file format nor the old code, so legacy/ is our own version of
+  both. "A few rectangles" is taken to be 8 for each amplifier. The format's fields set the only
+  other limits: 255 amplifiers, and coordinates up to 65535. Does the real guider agree?
+- Sometimes 8 rectangles can't cover an amplifier's bad pixels without masking a protected one. We
+  then write nothing, so the guider keeps its last file. Would operators rather give up a rule?
+- Sensor coordinates count from 0 at the lower left. Do operators count from 1, as FITS does?
+
+## Rules that must always hold
+1. Every bad pixel that I list is masked when the old reader loads the file.
+2. No rectangle crosses an amplifier's boundary.
+3. No good pixel in a protected area is masked.
+4. The count of sacrificed pixels that I'm shown is exact.
+5. I'm told that my defects don't fit only if no file could keep rules 1 to 3.
+6. A run that's refused or interrupted never leaves the guider a damaged file.
+
+## Other rules
