@@ -1,0 +1,46 @@
+// These tests call the real C code.
+import ./camera { Corner }
+import ./samples { one_amplifier, pixel, rect }
+
+// Lays out a file for one amplifier by hand.
+fn file_with(slots: [Rect]) -> List<u8> {
+  var file = concat(["BPR1", [1, u8(slots.size)]])
+  for slot in slots {
+    for number in [slot.left, slot.right, slot.bottom, slot.top] { file.put_be16(u16(number)) }
+  }
+
+  file.grow_to(70, 0)
+  file
+}
+
+// Where the sensor's 101-103 by 210-220 is, in an amplifier that spans 100-499 by 200-799.
+table own_place(corner: Corner) -> Rect {
+  :lower_left  => rect(1, 3, 10, 20)
+  :lower_right => rect(396, 398, 10, 20)
+  :upper_left  => rect(1, 3, 579, 589)
+  :upper_right => rect(396, 398, 579, 589)
+}
+
+test "the old writer counts from the amplifier's readout corner" {
+  corner = each(Corner.all)
+  camera = one_amplifier(rect(100, 499, 200, 799), corner)
+  expect Legacy.write(camera, [rect(101, 103, 210, 220)]) == file_with([own_place(corner)])
+}
+
+test "the old writer keeps only the part of a defect that's on the amplifier" {
+  camera = one_amplifier(rect(0, 9, 0, 9))
+  expect Legacy.write(camera, [rect(5, 15, 2, 2), pixel(10, 3)]) == file_with([rect(5, 9, 2, 2)])
+  expect Legacy.write(camera, []) == file_with([])
+}
+
+test "the old writer joins a column, but not a row" {
+  camera = one_amplifier(rect(0, 9, 0, 9))
+  expect Legacy.write(camera, [pixel(1, 1), pixel(1, 2), pixel(2, 2)])
+    == file_with([rect(1, 1, 1, 2), pixel(2, 2)])
+}
+
+test "the old writer stretches its last slot over what doesn't fit" {
+  diagonal = List.filled_by(10, i => pixel(i, i))
+  expect Legacy.write(one_amplifier(rect(0, 9, 0, 9)), diagonal)
+    == file_with(diagonal[..7] + [rect(7, 9, 7, 9)])
+}
