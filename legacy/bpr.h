@@ -39,4 +39,17 @@ typedef struct {
 void bpr_write(const bpr_camera *camera, const bpr_rect *defects, size_t defect_count,
                unsigned char *file);
 
+/* A file that has been loaded. The slots stay in their amplifiers' own coordinates. */
+typedef struct {
+  bpr_camera camera;
+  struct bpr_table { int used; bpr_rect slots[BPR_SLOTS]; } tables[BPR_MAX_AMPS];
+} bpr_mask;
+
+/* Returns NULL if it loaded the file, or else what's wrong with it. */
+const char *bpr_load(const bpr_camera *camera, const unsigned char *file, size_t size,
+                     bpr_mask *mask);
+
+/* For each sensor pixel from x0 to x1 in row y, sets a byte of `row` to 1 if it's masked, or 0. */
+void bpr_mask_row(const bpr_mask *mask, long y, long x0, long x1, unsigned char *row);
+
 #endif

@@ -1,6 +1,7 @@
 // The C side of legacy.stet. It only converts between Stet's types and those of legacy/.
 // files: legacy
-// cc: -Ilegacy legacy/bpr_write.c
+// cc: -Ilegacy legacy/bpr_write.c legacy/bpr_read.c
+#include <stdlib.h>
 #include "bpr.h"
 #include "stet.h"
 
@@ -33,3 +34,36 @@ static Bytes legacy_write(Camera camera, RectList bad) {
   bpr_write(&old_camera, defects, bad.size, file);
   return (Bytes){file, size};
 }
+
+static StetOutcome legacy_Mask_load(Camera camera, Bytes file, StetOutcome ok(Mask *result)) {
+  bpr_camera old_camera = to_old_camera(camera);
+  bpr_mask *mask = malloc(sizeof *mask);
+  if (!mask) abort();
+
+  const char *problem = bpr_load(&old_camera, file.data, file.size, mask);
+  if (!problem) return ok((Mask *)mask);
+  free(mask);
+  return stet_fail("%s", problem);
+}
+
+static RectList legacy_Mask_slots(Mask *self, int64_t amplifier) {
+  const bpr_mask *mask = (const bpr_mask *)self;
+  if (amplifier >= mask->camera.amp_count) abort();
+
+  RectList slots = {0};
+  for (int i = 0; i < mask->tables[amplifier].used; i++) {
+    bpr_rect slot = mask->tables[amplifier].slots[i];
+    stet_push(&slots, {.left = slot.x0, .right = slot.x1, .bottom = slot.y0, .top = slot.y1});
+  }
+  return slots;
+}
+
+static BoolList legacy_Mask_row(Mask *self, int64_t y, int64_t left, int64_t right) {
+  _Static_assert(sizeof(bool) == 1, "the old reader's bytes are used as bools");
+  size_t width = right - left + 1;
+  bool *row = stet_allocate(width);
+  bpr_mask_row((const bpr_mask *)self, y, left, right, (unsigned char *)row);
+  return (BoolList){row, width};
+}
+
+static void legacy_free_Mask(Mask *self) { free(self); }

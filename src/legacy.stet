@@ -1,8 +1,22 @@
 // The older C code in legacy/, which legacy.c connects to this port.
+import glue
 import ./camera { Camera }
-import ./geometry { Rect }
+import ./geometry { Coordinate, Rect }
+
+// A file that the old reader has loaded.
+pub foreign type Mask
 
 pub port Legacy {
   // Returns the file that the old writer makes for these bad pixels, given in sensor coordinates.
   write(camera: Camera, bad: [Rect]) readonly -> List<u8>
+
+  Mask.load(camera: Camera, file: [u8]) -> Mask fails glue.LibraryError
+
+  // Returns the rectangles of the amplifier at this position, in its own coordinates.
+  Mask.slots(self, amplifier: Size) readonly -> List<Rect>
+
+  // Says which of the sensor's pixels are masked, from `left` to `right` in row y.
+  Mask.row(self, y: Coordinate, left: Coordinate, right: Coordinate) readonly -> List<Bool>
+    require left <= right
+    guarded claim result.size == right - left + 1
 }

@@ -44,3 +44,52 @@ test "the old writer stretches its last slot over what doesn't fit" {
   expect Legacy.write(one_amplifier(rect(0, 9, 0, 9)), diagonal)
     == file_with(diagonal[..7] + [rect(7, 9, 7, 9)])
 }
+
+// Draws the sensor's 5 by 4 pixels at the origin, with the top row first.
+fn picture(mask: Mask) -> Text {
+  rows = [3, 2, 1, 0].map(
+    y => mask.row(y, 0, 4).map(is_masked => if is_masked { "#" } else { "." }).join("")
+  )
+  rows.join(" ")
+}
+
+table expected_picture(corner: Corner) -> Str {
+  :lower_left  => "..... ..... .##.. ....."
+  :lower_right => "..... ..... ...## ....."
+  :upper_left  => ".##.. ..... ..... ....."
+  :upper_right => "...## ..... ..... ....."
+}
+
+test "the old reader puts a slot at the amplifier's readout corner" {
+  corner = each(Corner.all)
+  mask = Mask.load(one_amplifier(rect(1, 4, 1, 3), corner), file_with([rect(0, 1, 0, 0)]))
+  expect picture(mask) == expected_picture(corner)
+  expect mask.slots(0) == [rect(0, 1, 0, 0)]
+}
+
+test "the old reader lets a slot that's too large spill over the boundary" {
+  mask =
+    Mask.load(one_amplifier(rect(2, 3, 0, 3), :lower_right), file_with([rect(0, 65_535, 1, 1)]))
+  expect picture(mask) == "..... ..... ####. ....."
+}
+
+fn complaint(file: [u8]) -> Text? {
+  _ = Mask.load(one_amplifier(rect(0, 9, 0, 9)), file) catch e { return e.message }
+  none
+}
+
+fn damaged(at: Size, byte: u8) -> List<u8> {
+  var file = file_with([pixel(1, 1)])
+  file[at] = byte
+  file
+}
+
+test "the old reader refuses a damaged file" {
+  expect complaint(file_with([])) is none
+  expect complaint([]) == "not a BPR file"
+  expect complaint(damaged(0, 'X')) == "not a BPR file"
+  expect complaint(damaged(4, 2)) == "wrong number of amplifiers"
+  expect complaint(file_with([])[..69]) == "wrong size"
+  expect complaint(damaged(5, 9)) == "too many rectangles"
+  expect complaint(damaged(7, 2)) == "backward rectangle"
+}
