@@ -6,3 +6,98 @@ pub type Coordinate = Int where 0 <= it <= 65_535
 // A rectangle includes all four of its edges, so it's never empty.
 pub data Rect { left: Coordinate, right: Coordinate, bottom: Coordinate, top: Coordinate }
   where left <= right and bottom <= top
+
+Rect is Ordered
+
+pub fn Rect.width(self) -> Int { @right - @left + 1 }
+pub fn Rect.height(self) -> Int { @top - @bottom + 1 }
+pub fn Rect.pixel_count(self) -> Int { @width() * @height() }
+
+pub spec fn Rect.has(self, x: Int, y: Int) -> Bool { @left <= x <= @right and @bottom <= y <= @top }
+
+pub spec fn covers(rects: [Rect], x: Int, y: Int) -> Bool {
+  any rect in rects { rect.has(x, y) }
+}
+
+pub fn Rect.contains(self, other: Rect) -> Bool {
+  @left <= other.left and other.right <= @right and @bottom <= other.bottom and other.top <= @top
+}
+
+pub fn Rect.overlaps(self, other: Rect) -> Bool {
+  @left <= other.right and other.left <= @right and @bottom <= other.top and other.bottom <= @top
+}
+
+pub fn Rect.intersection(self, other: Rect) -> Rect? {
+  claim every x: Int, y: Int {
+    (result is some(shared) and shared.has(x, y)) == (@has(x, y) and other.has(x, y))
+  }
+
+  if not @overlaps(other) { return none }
+  Rect {
+    left: max(@left, other.left),
+    right: min(@right, other.right),
+    bottom: max(@bottom, other.bottom),
+    top: min(@top, other.top),
+  }
+}
+
+// Returns the smallest rectangle that contains both.
+pub fn Rect.joined(self, other: Rect) -> Rect {
+  Rect {
+    left: min(@left, other.left),
+    right: max(@right, other.right),
+    bottom: min(@bottom, other.bottom),
+    top: max(@top, other.top),
+  }
+}
+
+// Returns the smallest rectangle that contains them all, or none if there aren't any.
+pub fn bounds(rects: [Rect]) -> Rect? {
+  var whole = try rects.first()
+  for rect in rects { whole = whole.joined(rect) }
+  whole
+}
+
+// Returns the parts of `rects` that are inside this one.
+pub fn Rect.clip(self, rects: [Rect]) -> List<Rect> {
+  rects.filter_map(rect => @intersection(rect))
+}
+
+// Returns the parts of this rectangle that are to the left and to the right of a hole in it.
+pub fn Rect.beside(self, hole: Rect) -> List<Rect> {
+  require @overlaps(hole)
+
+  var parts = List<Rect>()
+  if @left < hole.left { parts.push(Rect { ..self, right: hole.left - 1 }) }
+  if hole.right < @right { parts.push(Rect { ..self, left: hole.right + 1 }) }
+  parts
+}
+
+pub fn Rect.below_and_above(self, hole: Rect) -> List<Rect> {
+  require @overlaps(hole)
+
+  var parts = List<Rect>()
+  if @bottom < hole.bottom { parts.push(Rect { ..self, top: hole.bottom - 1 }) }
+  if hole.top < @top { parts.push(Rect { ..self, bottom: hole.top + 1 }) }
+  parts
+}
+
+// Returns this rectangle's pixels that are in none of the holes, as rectangles that don't overlap.
+pub fn Rect.without(self, holes: [Rect]) -> List<Rect> {
+  var kept = List<Rect>()
+  var pending: List<(Rect, List<Rect>)> = [(self, @clip(holes).sorted())]
+  while pending.pop() is some((part, inside)) {
+    // Cutting at the middle hole leaves about half of the others on each side, as in a quicksort.
+    hole = inside.get(inside.size / 2) else {
+      kept.push(part)
+      continue
+    }
+
+    column = Rect { ..part, left: hole.left, right: hole.right }
+    for rest in part.beside(hole) + column.below_and_above(hole) {
+      pending.push((rest, rest.clip(inside)))
+    }
+  }
+
+  kept
+}

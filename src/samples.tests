@@ -11,3 +11,25 @@ pub fn pixel(x: Coordinate, y: Coordinate) -> Rect { rect(x, x, y, y) }
 pub fn one_amplifier(area: Rect, corner: Corner = :lower_left) -> Camera {
   Camera { amplifiers: [Amplifier { name: "A", area, corner }] }
 }
+
+// Generated rectangles stay on a small sensor, so that they often meet.
+pub const small_sensor = Rect { left: 0, right: 11, bottom: 0, top: 11 }
+
+pub type Small = Int where 0 <= it <= 11
+pub data Corners { x0: Small, x1: Small, y0: Small, y1: Small }
+
+pub fn Corners.rect(self) -> Rect {
+  rect(min(@x0, @x1), max(@x0, @x1), min(@y0, @y1), max(@y0, @y1))
+}
+
+// The slow and obvious meaning of a list of rectangles.
+pub fn pixels(rects: [Rect]) -> Set<(Int, Int)> {
+  var found = Set<(Int, Int)>()
+  for area in rects {
+    for x in area.left..=area.right {
+      for y in area.bottom..=area.top { found.add((x, y)) }
+    }
+  }
+
+  found
+}
