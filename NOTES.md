@@ -17,3 +17,6 @@
 6. A run that's refused or interrupted never leaves the guider a damaged file.
 
 ## Other rules
+- Amplifiers may differ in size and have gaps between them, but can't overlap or share a name.
+- A bad pixel that's on no amplifier is a mistake, and so is a protected area that touches none.
+- Defects and protected areas may repeat or overlap, and a pixel still counts once.

@@ -1,0 +1,39 @@
+import ./samples { pixel, rect }
+import ./syntax { InvalidLine }
+
+// A and B touch, and there's a gap between B and C.
+fn parse(text: Str) -> Defects {
+  camera = Camera.parse("""
+    amplifier A 0-9 0-9 lower-left
+    amplifier B 10-19 0-9 lower-right
+    amplifier C 22-29 0-9 lower-right
+    """)
+  Defects.parse(text, camera)
+}
+
+test "a list has pixels, ranges and comments" {
+  expect parse("\u{feff}bad 3 4 # hot\r\n\n  protect\t1-2 0-9\nbad 0-19 7\n")
+    == Defects { bad: [pixel(3, 4), rect(0, 19, 7, 7)], protected: [rect(1, 2, 0, 9)] }
+  expect parse("") == Defects {}
+}
+
+test "a mistake in a list is reported with its line" {
+  expect parse("# tonight\n\nhot 1 1") fails InvalidLine { number: 3, problem: :not_a_defect }
+  expect parse("bad 1 1 1") fails InvalidLine { problem: :not_a_defect, .. }
+  expect parse("bad 5-4 1") fails InvalidLine { problem: :backward_span, .. }
+}
+
+test "a coordinate is digits that fit in 16 bits" {
+  word = each("-1", "1-", "1-2-3", "+1", "1.5", "65536", "99999999999999999999999")
+  expect parse("bad 1 {word}") fails InvalidLine { problem: :bad_span, .. }
+}
+
+test "a bad pixel has to be on an amplifier" {
+  line = each("bad 0 10", "bad 0 5-10", "bad 19-22 0")
+  expect parse(line) fails InvalidLine { problem: :bad_off_sensor, .. }
+}
+
+test "a protected area may span a gap or an edge, but can't miss the sensor" {
+  expect parse("protect 15-40 0-20").protected == [rect(15, 40, 0, 20)]
+  expect parse("protect 20-21 0-9") fails InvalidLine { problem: :protected_off_sensor, .. }
+}

@@ -1,0 +1,48 @@
+// What the camera file and the defect list have in common: lines of words, comments and areas.
+import ./geometry { Coordinate, Rect }
+
+pub table Problem       | message: LogLine {
+  not_an_amplifier      | "expected: amplifier NAME X Y CORNER"
+  not_a_defect          | "expected: bad X Y, or protect X Y"
+  bad_span              | "expected a number from 0 to 65535, or a range such as 10-19"
+  backward_span         | "a range has to go from low to high"
+  bad_corner            | "expected lower-left, lower-right, upper-left or upper-right"
+  repeated_name         | "an earlier amplifier has this name"
+  overlapping_amplifier | "this overlaps an earlier amplifier"
+  too_many_amplifiers   | "a defect file holds at most 255 amplifiers"
+  no_amplifiers         | "expected at least one amplifier"
+  bad_off_sensor        | "a bad pixel here isn't on any amplifier"
+  protected_off_sensor  | "none of this area is on an amplifier"
+}
+
+pub data InvalidLine { number: Int, problem: Problem }
+
+// Passes on the words of each line that has any, and adds the line's number to a failure.
+pub fn each_line(text: Str, handle: fn([Str]) fails Problem) {
+  for index, line in text.trim_prefix("\u{feff}").lines() {
+    (content, _) = line.cut('#')
+    words = content.words().list()
+    if words.is_empty() { continue }
+    handle(words) catch problem { fail InvalidLine { number: index + 1, problem } }
+  }
+}
+
+fn parse_coordinate(word: Str) -> Coordinate {
+  number = word.parse_digits(10) else fail Problem.bad_span
+  Coordinate.of(number) else fail Problem.bad_span
+}
+
+// Reads "7" or "7-9".
+fn parse_span(word: Str) -> (Coordinate, Coordinate) {
+  (first, last) = word.cut('-')
+  low = parse_coordinate(first)
+  high = parse_coordinate(last else first)
+  if low > high { fail Problem.backward_span }
+  (low, high)
+}
+
+pub fn parse_area(x: Str, y: Str) -> Rect {
+  (left, right) = parse_span(x)
+  (bottom, top) = parse_span(y)
+  Rect { left, right, bottom, top }
+}
