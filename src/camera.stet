@@ -12,6 +12,46 @@ pub table Corner | word: Str     | is_right: Bool | is_upper: Bool {
 // `area` is in sensor coordinates.
 pub data Amplifier { name: Text, area: Rect, corner: Corner }
 
+// A pixel's own coordinates are its distances from the amplifier's readout corner.
+spec fn Amplifier.own_x(self, x: Int) -> Int {
+  (x - if @corner is :lower_left | :upper_left { @area.left } else { @area.right }).abs()
+}
+
+spec fn Amplifier.own_y(self, y: Int) -> Int {
+  (y - if @corner is :lower_left | :lower_right { @area.bottom } else { @area.top }).abs()
+}
+
+// Converts a rectangle from the sensor's coordinates to this amplifier's own.
+pub fn Amplifier.to_own(self, rect: Rect) -> Rect {
+  require @area.contains(rect)
+  claim every x: Int, y: Int {
+    if @area.has(x, y) { result.has(@own_x(x), @own_y(y)) == rect.has(x, y) }
+  }
+
+  claim @to_sensor(result) == rect
+
+  Rect {
+    left: if @corner.is_right { @area.right - rect.right } else { rect.left - @area.left },
+    right: if @corner.is_right { @area.right - rect.left } else { rect.right - @area.left },
+    bottom: if @corner.is_upper { @area.top - rect.top } else { rect.bottom - @area.bottom },
+    top: if @corner.is_upper { @area.top - rect.bottom } else { rect.top - @area.bottom },
+  }
+}
+
+// Converts a rectangle back, or returns none if it would cross this amplifier's boundary.
+pub fn Amplifier.to_sensor(self, own: Rect) -> Rect? {
+  claim (result is not none) == (own.right < @area.width() and own.top < @area.height())
+  claim if result is some(rect) { @area.contains(rect) }
+
+  if own.right >= @area.width() or own.top >= @area.height() { return none }
+  Rect {
+    left: if @corner.is_right { @area.right - own.right } else { @area.left + own.left },
+    right: if @corner.is_right { @area.right - own.left } else { @area.left + own.right },
+    bottom: if @corner.is_upper { @area.top - own.top } else { @area.bottom + own.bottom },
+    top: if @corner.is_upper { @area.top - own.bottom } else { @area.bottom + own.top },
+  }
+}
+
 // A defect file counts its amplifiers in one byte.
 pub const max_amplifiers = 255
 

@@ -33,3 +33,15 @@ pub fn pixels(rects: [Rect]) -> Set<(Int, Int)> {
 
   found
 }
+
+// Divides the small sensor unevenly among four amplifiers.
+pub fn quadrants(corners: [Corner; 4]) -> Camera {
+  Camera {
+    amplifiers: [
+      Amplifier { name: "A", area: rect(0, 7, 0, 8), corner: corners[0] },
+      Amplifier { name: "B", area: rect(8, 11, 0, 8), corner: corners[1] },
+      Amplifier { name: "C", area: rect(0, 7, 9, 11), corner: corners[2] },
+      Amplifier { name: "D", area: rect(8, 11, 9, 11), corner: corners[3] },
+    ],
+  }
+}
