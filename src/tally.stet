@@ -1,0 +1,136 @@
+// Counts, pixel by pixel, what a mask gets wrong. It shares no code with the choice of rectangles.
+import ./defects { Defects }
+import ./geometry { Rect, covers }
+
+// Which pixels are masked in one area of the sensor, with the bottom row first.
+pub data Window { area: Rect, rows: List<List<Bool>> }
+  where rows.size == area.height() and every row in rows { row.size == area.width() }
+
+pub data Tally {
+  missed: Int = 0,          // bad pixels that aren't masked
+  sacrificed: Int = 0,      // good pixels that are masked
+  protected_lost: Int = 0,  // sacrificed pixels that are in a protected area
+}
+
+pub fn Tally.is_safe(self) -> Bool { @missed == 0 and @protected_lost == 0 }
+
+spec fn Window.masks(self, x: Int, y: Int) -> Bool {
+  @area.has(x, y) and @rows[y - @area.bottom][x - @area.left]
+}
+
+spec fn Window.misses(self, defects: Defects, x: Int, y: Int) -> Bool {
+  covers(defects.bad, x, y) and not @masks(x, y)
+}
+
+spec fn Window.sacrifices(self, defects: Defects, x: Int, y: Int) -> Bool {
+  @masks(x, y) and not covers(defects.bad, x, y)
+}
+
+spec fn Window.loses_protected(self, defects: Defects, x: Int, y: Int) -> Bool {
+  @sacrifices(defects, x, y) and covers(defects.protected, x, y)
+}
+
+// The guider doesn't see a bad pixel here, or lose a protected good one.
+spec fn Window.is_harmless_at(self, defects: Defects, x: Int, y: Int) -> Bool {
+  if covers(defects.bad, x, y) { return @masks(x, y) }
+  not (covers(defects.protected, x, y) and @masks(x, y))
+}
+
+spec fn count_in_row(area: Rect, y: Int, test: fn(Int, Int) -> Bool) -> Int {
+  range_list(area.left, area.right + 1).count(x => test(x, y))
+}
+
+spec fn count_pixels(area: Rect, test: fn(Int, Int) -> Bool) -> Int {
+  range_list(area.bottom, area.top + 1).sum(y => count_in_row(area, y, test))
+}
+
+// Says which of the area's pixels in row y are in any of the rectangles.
+fn paint_row(area: Rect, y: Int, rects: [Rect]) -> List<Bool> {
+  require area.bottom <= y <= area.top
+  claim result.size == area.width()
+  claim every at, is_painted in result { is_painted == covers(rects, area.left + at, y) }
+
+  var row = List.filled(area.width(), false)
+  for index, rect in rects {
+    invariant every at, is_painted in row {
+      is_painted == covers(rects[..index], area.left + at, y)
+    }
+
+    if rect.bottom <= y <= rect.top {
+      if area.intersection(rect) is some(part) {
+        row[part.left - area.left..part.right - area.left + 1].fill(true)
+      }
+    }
+  }
+
+  row
+}
+
+fn Window.tally_row(self, y: Int, defects: Defects) -> Tally {
+  require @area.bottom <= y <= @area.top
+  claim result.missed == count_in_row(@area, y, (x, row) => @misses(defects, x, row))
+  claim result.sacrificed == count_in_row(@area, y, (x, row) => @sacrifices(defects, x, row))
+  claim result.protected_lost
+    == count_in_row(@area, y, (x, row) => @loses_protected(defects, x, row))
+  claim if result.is_safe() {
+    every x: Int {
+      if @area.has(x, y) { @is_harmless_at(defects, x, y) }
+    }
+  }
+
+  masked = @rows[y - @area.bottom]
+  bad = paint_row(@area, y, defects.bad)
+  protected = paint_row(@area, y, defects.protected)
+  var tally = Tally {}
+  for at in 0..masked.size {
+    invariant tally.missed
+      == range_list(@area.left, @area.left + at).count(x => @misses(defects, x, y))
+    invariant tally.sacrificed
+      == range_list(@area.left, @area.left + at).count(x => @sacrifices(defects, x, y))
+    invariant tally.protected_lost
+      == range_list(@area.left, @area.left + at).count(x => @loses_protected(defects, x, y))
+
+    invariant if tally.is_safe() {
+      every x in @area.left..@area.left + at { @is_harmless_at(defects, x, y) }
+    }
+
+    is_sacrificed = masked[at] and not bad[at]
+    tally.missed += Int(bad[at] and not masked[at])
+    tally.sacrificed += Int(is_sacrificed)
+    tally.protected_lost += Int(is_sacrificed and protected[at])
+  }
+
+  tally
+}
+
+pub fn Tally.add(edit self, other: Tally) {
+  @missed += other.missed
+  @sacrificed += other.sacrificed
+  @protected_lost += other.protected_lost
+}
+
+pub fn Window.tally(self, defects: Defects) -> Tally {
+  claim result.missed == count_pixels(@area, (x, y) => @misses(defects, x, y))
+  claim result.sacrificed == count_pixels(@area, (x, y) => @sacrifices(defects, x, y))
+  claim result.protected_lost == count_pixels(@area, (x, y) => @loses_protected(defects, x, y))
+
+  claim if result.is_safe() {
+    every x: Int, y: Int {
+      if @area.has(x, y) { @is_harmless_at(defects, x, y) }
+    }
+  }
+
+  var total = Tally {}
+  for row in @area.bottom..@area.top + 1 {
+    invariant total.missed >= 0 and total.protected_lost >= 0
+    invariant if total.is_safe() {
+      every x: Int, y: Int {
+        if @area.has(x, y) and y < row { @is_harmless_at(defects, x, y) }
+      }
+    }
+
+    total.add(@tally_row(row, defects))
+  }
+
+  total
+}
