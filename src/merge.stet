@@ -1,0 +1,68 @@
+// Reduces many rectangles to a few, by always joining the pair that masks the fewest new pixels.
+import ./geometry { Rect }
+
+// Comparing every pair is quadratic, so a longer list than this is first merged in halves.
+const batch_size = 64
+
+// Two rectangles, by their positions, and the number of pixels that joining them would add.
+data Pair { cost: Int, first: Size, second: Size }
+
+Pair is Ordered
+
+fn joining_cost(one: Rect, other: Rect) -> Int {
+  shared = if one.intersection(other) is some(both) { both.pixel_count() } else { 0 }
+  one.joined(other).pixel_count() - one.pixel_count() - other.pixel_count() + shared
+}
+
+// A rectangle that has been joined to another becomes none, so that positions never change.
+data Batch { rects: List<Rect?> = [], pairs: Heap<Pair> = Heap() }
+
+fn Batch.add(edit self, rect: Rect) {
+  for first, entry in @rects {
+    other = entry else continue
+    @pairs.push(
+      Pair { cost: joining_cost(other, rect), first, second: @rects.size },
+      (a, b) => a < b,
+    )
+  }
+
+  @rects.push(rect)
+}
+
+fn merge_batch(rects: [Rect], limit: Size, is_allowed: fn(Rect) -> Bool) -> List<Rect>? {
+  var batch = Batch {}, count = rects.size
+  for rect in rects { batch.add(rect) }
+
+  while batch.pairs.pop((a, b) => a < b) is some(pair) {
+    if count <= limit and pair.cost > 0 { break }
+    first = batch.rects[pair.first] else continue
+    second = batch.rects[pair.second] else continue
+    joined = first.joined(second)
+    if not is_allowed(joined) { continue }
+
+    batch.rects[pair.first] = none
+    batch.rects[pair.second] = none
+    batch.add(joined)
+    count -= 1
+  }
+
+  merged = batch.rects.filter_map(entry => entry)
+  if merged.size <= limit { merged } else { none }
+}
+
+// Returns at most `limit` rectangles that contain all of these, making only those that are
+// allowed. Returns none if it runs out of allowed pairs first, though another order might not have.
+pub fn down_to(rects: [Rect], limit: Size, is_allowed: fn(Rect) -> Bool) -> List<Rect>? {
+  if rects.size <= batch_size { return merge_batch(rects, limit, is_allowed) }
+
+  ordered = sorted_along_longer_side(rects)
+  middle = ordered.size / 2
+  low = try down_to(ordered[..middle], batch_size / 2, is_allowed)
+  high = try down_to(ordered[middle..], batch_size / 2, is_allowed)
+  merge_batch(low + high, limit, is_allowed)
+}
+
+fn sorted_along_longer_side(rects: [Rect]) -> List<Rect> {
+  is_tall = geometry.bounds(rects) is some(whole) and whole.height() > whole.width()
+  rects.sorted_by(rect => if is_tall { rect.bottom } else { rect.left })
+}
