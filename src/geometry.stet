@@ -27,6 +27,8 @@ pub fn Rect.overlaps(self, other: Rect) -> Bool {
   @left <= other.right and other.left <= @right and @bottom <= other.top and other.bottom <= @top
 }
 
+pub fn Rect.overlaps_any(self, others: [Rect]) -> Bool { others.any(other => @overlaps(other)) }
+
 pub fn Rect.intersection(self, other: Rect) -> Rect? {
   claim every x: Int, y: Int {
     (result is some(shared) and shared.has(x, y)) == (@has(x, y) and other.has(x, y))
