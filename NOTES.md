@@ -20,3 +20,4 @@
 - Amplifiers may differ in size and have gaps between them, but can't overlap or share a name.
 - A bad pixel that's on no amplifier is a mistake, and so is a protected area that touches none.
 - Defects and protected areas may repeat or overlap, and a pixel still counts once.
+- The order of the defect list's lines doesn't change the new writer's file.

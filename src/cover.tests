@@ -1,0 +1,45 @@
+import random
+import ./samples { Corners, pixel, pixels, rect, small_sensor }
+
+fn scatter(seed: u64, count: Size, side: Int) -> List<Rect> {
+  var rng = random.new(seed)
+  List.filled_by(count, _ => pixel(rng.below(side), rng.below(side)))
+}
+
+test "a cover keeps the rules, whatever the list's order" (
+  seed: u64,
+  area: Corners,
+  protected: Corners,
+) {
+  defects = Defects { bad: scatter(seed, 30, 12), protected: [protected.rect()] }
+  bad = pixels(defects.bad).intersection(pixels([area.rect()]))
+  forbidden = pixels(defects.protected).difference(pixels(defects.bad))
+
+  found = choose(area.rect(), defects, 4)
+  expect choose(area.rect(), Defects { ..defects, bad: defects.bad.reversed() }, 4) == found
+  if found is some(rects) {
+    masked = pixels(rects)
+    expect rects.size <= 4 and pixels([area.rect()]).has_all(masked)
+    expect masked.has_all(bad) and not masked.has_any(forbidden)
+  } else {
+    expect zones.find(bad.map(((x, y)) => pixel(x, y)), forbidden.map(((x, y)) => pixel(x, y)), 4)
+      is none
+  }
+}
+
+test "a dead end of cheap joins isn't a refusal" {
+  // Joining the two in the middle is free, but then neither of the others can join anything.
+  defects = Defects {
+    bad: [pixel(0, 0), pixel(2, 0), pixel(2, 1), pixel(4, 1)],
+    protected: [pixel(1, 1), pixel(3, 0)],
+  }
+
+  expect choose(small_sensor, defects, 2)?.sorted() == [rect(0, 2, 0, 0), rect(2, 4, 1, 1)]
+}
+
+test "bad pixels in a protected area are masked exactly, while the slots last" {
+  diagonal = List.filled_by(9, i => pixel(i, i))
+  defects = Defects { bad: diagonal, protected: [small_sensor] }
+  expect choose(small_sensor, defects, 9) == diagonal
+  expect choose(small_sensor, defects, 8) is none
+}
