@@ -21,3 +21,4 @@
 - A bad pixel that's on no amplifier is a mistake, and so is a protected area that touches none.
 - Defects and protected areas may repeat or overlap, and a pixel still counts once.
 - The order of the defect list's lines doesn't change the new writer's file.
+- `write` refuses an --out that is one of its inputs, and saves the file before it prints the report.

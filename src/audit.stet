@@ -57,3 +57,11 @@ pub fn verify(camera: Camera, defects: Defects, file: [u8]) -> List<Finding> {
   if findings.any(finding => finding.tally.protected_lost != 0) { fail Fault.masks_protected_pixel }
   findings
 }
+
+pub fn total(findings: [Finding]) -> Tally {
+  claim result.sacrificed == findings.sum(finding => finding.tally.sacrificed)
+
+  var sum = Tally {}
+  for finding in findings { sum.add(finding.tally) }
+  sum
+}

@@ -1,4 +1,4 @@
-// The new writer. legacy/bpr.h describes the format.
+// Encodes a defect file. legacy/bpr.h describes the format.
 import ./camera { Amplifier, Camera }
 import ./geometry { Rect }
 

@@ -1,0 +1,43 @@
+// The tables that the commands print.
+import unicode
+import ./audit { Finding }
+import ./geometry { Rect }
+
+// Writes a span as the defect list does.
+fn span(low: Int, high: Int) -> Text {
+  if low == high { "{low}" } else { "{low}-{high}" }
+}
+
+fn spans(rect: Rect) -> List<Text> { [span(rect.left, rect.right), span(rect.bottom, rect.top)] }
+
+fn rectangle_table(findings: [Finding]) -> Text {
+  var rows: List<List<Text>> = [
+    ["amplifier", "sensor x", "sensor y", "own x", "own y", "good pixels"],
+  ]
+  for finding in findings {
+    for slot in finding.slots {
+      rows.push(
+        [finding.amplifier.name] + spans(slot.on_sensor) + spans(slot.own) + ["{slot.sacrificed}"]
+      )
+    }
+  }
+
+  unicode.format_table(rows, [:left, :left, :left, :left, :left, :right])
+}
+
+fn totals_table(findings: [Finding]) -> Text {
+  var rows: List<List<Text>> = [["amplifier", "rectangles", "sacrificed"]]
+  for finding in findings {
+    rows.push([finding.amplifier.name, "{finding.slots.size}", "{finding.tally.sacrificed}"])
+  }
+
+  rows.push(["total", "{slot_count(findings)}", "{audit.total(findings).sacrificed}"])
+  unicode.format_table(rows, [:left, :right, :right])
+}
+
+fn slot_count(findings: [Finding]) -> Int { findings.sum(finding => finding.slots.size) }
+
+// Says where good pixels were sacrificed, and how many.
+pub fn sacrifices(findings: [Finding]) -> Text {
+  "{rectangle_table(findings)}\n{totals_table(findings)}"
+}
