@@ -2,6 +2,7 @@
 import ./defects { Defects }
 import ./geometry { Rect }
 import ./merge
+import ./refine
 import ./zones
 
 // Returns at most `limit` rectangles within `area` that mask its bad pixels and none of its
@@ -12,8 +13,9 @@ pub fn choose(area: Rect, defects: Defects, limit: Size) -> List<Rect>? {
   bad.dedup()
   obstacles = area.clip(defects.protected).sorted().flat_map(protected => protected.without(bad))
 
-  merge.down_to(bad, limit, rect => not rect.overlaps_any(obstacles))
-    else merge_within_zones(bad, obstacles, limit)
+  merged = merge.down_to(bad, limit, rect => not rect.overlaps_any(obstacles))
+    else try merge_within_zones(bad, obstacles, limit)
+  refine.improve(merged, bad, limit, rect => not rect.overlaps_any(obstacles))
 }
 
 // Cheap joins can lead to a dead end among obstacles. Joins within a zone can't, since while there

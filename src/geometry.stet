@@ -53,6 +53,12 @@ pub fn Rect.joined(self, other: Rect) -> Rect {
   }
 }
 
+// Counts the pixels that joining the two would add.
+pub fn Rect.joining_cost(self, other: Rect) -> Int {
+  shared = if @intersection(other) is some(both) { both.pixel_count() } else { 0 }
+  @joined(other).pixel_count() - @pixel_count() - other.pixel_count() + shared
+}
+
 // Returns the smallest rectangle that contains them all, or none if there aren't any.
 pub fn bounds(rects: [Rect]) -> Rect? {
   var whole = try rects.first()

@@ -9,11 +9,6 @@ data Pair { cost: Int, first: Size, second: Size }
 
 Pair is Ordered
 
-fn joining_cost(one: Rect, other: Rect) -> Int {
-  shared = if one.intersection(other) is some(both) { both.pixel_count() } else { 0 }
-  one.joined(other).pixel_count() - one.pixel_count() - other.pixel_count() + shared
-}
-
 // A rectangle that has been joined to another becomes none, so that positions never change.
 data Batch { rects: List<Rect?> = [], pairs: Heap<Pair> = Heap() }
 
@@ -21,7 +16,7 @@ fn Batch.add(edit self, rect: Rect) {
   for first, entry in @rects {
     other = entry else continue
     @pairs.push(
-      Pair { cost: joining_cost(other, rect), first, second: @rects.size },
+      Pair { cost: other.joining_cost(rect), first, second: @rects.size },
       (a, b) => a < b,
     )
   }
