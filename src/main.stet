@@ -1,11 +1,13 @@
 // badpix write CAMERA DEFECTS --out FILE
+// badpix compare CAMERA DEFECTS
 import cli
 import io
 import system
-import ./audit
+import ./audit { Finding }
 import ./camera { Camera }
 import ./defect_file { slots_per_amplifier }
 import ./defects { Defects }
+import ./legacy { Legacy }
 import ./report
 import ./syntax { InvalidLine }
 import ./writer
@@ -18,6 +20,8 @@ claim never uses files except [files.read, io.save]
 type Command =
   // write a file, and report what it sacrifices
   | write(camera: cli.File, defects: cli.File, Output)
+  // compare the old and new writers, and save nothing
+  | compare(camera: cli.File, defects: cli.File)
 
 data Output {
   out: cli.File,  // the defect file to create or replace
@@ -51,6 +55,12 @@ fn make_file(camera: Camera, defects: Defects) -> List<u8> {
   }
 }
 
+fn verify(camera: Camera, defects: Defects, file: [u8]) -> List<Finding> {
+  audit.verify(camera, defects, file) catch fault {
+    panic("the new writer's file is wrong: {fault}")
+  }
+}
+
 fn refuse_to_overwrite(input: cli.File, out: cli.File) {
   is_input = io.is_same_file(input.path(), out.path()) catch e {
     fail Failure.write_failed("{e.unquoted()}")
@@ -69,17 +79,31 @@ fn write(camera_file: cli.File, defects_file: cli.File, out: cli.File) {
   refuse_to_overwrite(defects_file, out)
 
   file = make_file(camera, defects)
-  findings = audit.verify(camera, defects, file) catch fault {
-    panic("the new file is wrong: {fault}")
-  }
-
+  findings = verify(camera, defects, file)
   io.save(out.path(), file) catch e { fail Failure.write_failed("{e.unquoted()}") }
   print(report.sacrifices(findings))
+}
+
+fn compare(camera_file: cli.File, defects_file: cli.File) {
+  claim io.save never called
+
+  (camera, defects) = read_inputs(camera_file, defects_file)
+  old_findings = audit.read_back(camera, defects, Legacy.write(camera, defects.bad)) catch fault {
+    panic("the old writer's file is malformed: {fault}")
+  }
+
+  new_file = make_file(camera, defects) catch refusal {
+    print(report.comparison(old_findings, none))
+    fail refusal
+  }
+
+  print(report.comparison(old_findings, verify(camera, defects, new_file)))
 }
 
 fn run(command: Command) {
   match command {
     :write(camera, defects, output) => write(camera, defects, output.out)
+    :compare(camera, defects) => compare(camera, defects)
   }
 }
 

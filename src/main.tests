@@ -102,3 +102,34 @@ test "two operators who write at once leave one whole file" with scenarios {
     check_concurrent("write camera list -o out", "write camera other -o out")
   })
 }
+
+test "compare shows what the old reader makes of each writer's file" with scenarios {
+  with_tool(() => {
+    write_file("list", "{tonight}\nprotect 31-32 33")
+    stdout = """
+      amplifier  writer  rectangles  missed  sacrificed  protected
+      A          old              8       0          34          2
+      A          new              8       0           2          0
+      B          old              1       0           0          0
+      B          new              1       0           0          0
+      total      old              9       0          34          2
+      total      new              9       0           2          0
+
+      """
+    expect run_command("compare camera list") == CommandResult { stdout }
+  })
+}
+
+test "compare still shows the old writer's file when the new one refuses" with scenarios {
+  with_tool(() => {
+    write_file("list", crowded_list())
+    stdout = """
+      amplifier  writer  rectangles  missed  sacrificed  protected
+      A          old              8       0           2          2
+      B          old              8       0           2          2
+      total      old             16       0           4          4
+
+      """
+    expect run_command("compare camera list") == CommandResult { ..failure(1, too_crowded), stdout }
+  })
+}

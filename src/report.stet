@@ -41,3 +41,31 @@ fn slot_count(findings: [Finding]) -> Int { findings.sum(finding => finding.slot
 pub fn sacrifices(findings: [Finding]) -> Text {
   "{rectangle_table(findings)}\n{totals_table(findings)}"
 }
+
+fn comparison_row(name: Str, writer: Str, findings: [Finding]) -> List<Text> {
+  tally = audit.total(findings)
+  [
+    name,
+    writer,
+    "{slot_count(findings)}",
+    "{tally.missed}",
+    "{tally.sacrificed}",
+    "{tally.protected_lost}",
+  ]
+}
+
+// Sets the two writers' files side by side. The new writer has no findings if it made no file.
+pub fn comparison(old_findings: [Finding], new_findings: [Finding]?) -> Text {
+  var rows: List<List<Text>> = [
+    ["amplifier", "writer", "rectangles", "missed", "sacrificed", "protected"],
+  ]
+  for index, finding in old_findings {
+    name = finding.amplifier.name
+    rows.push(comparison_row(name, "old", [finding]))
+    if new_findings is some(new) { rows.push(comparison_row(name, "new", [new[index]])) }
+  }
+
+  rows.push(comparison_row("total", "old", old_findings))
+  if new_findings is some(new) { rows.push(comparison_row("total", "new", new)) }
+  unicode.format_table(rows, [:left, :left, :right, :right, :right, :right])
+}
