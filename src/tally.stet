@@ -109,6 +109,14 @@ pub fn Tally.add(edit self, other: Tally) {
   @protected_lost += other.protected_lost
 }
 
+fn touching(area: Rect, rects: [Rect]) -> List<Rect> {
+  claim every x: Int, y: Int {
+    if area.has(x, y) { covers(result, x, y) == covers(rects, x, y) }
+  }
+
+  rects.filter(rect => rect.overlaps(area))
+}
+
 pub fn Window.tally(self, defects: Defects) -> Tally {
   claim result.missed == count_pixels(@area, (x, y) => @misses(defects, x, y))
   claim result.sacrificed == count_pixels(@area, (x, y) => @sacrifices(defects, x, y))
@@ -120,6 +128,12 @@ pub fn Window.tally(self, defects: Defects) -> Tally {
     }
   }
 
+  // Each row goes through the whole list, so drop what's elsewhere first.
+  nearby = Defects {
+    bad: touching(@area, defects.bad),
+    protected: touching(@area, defects.protected),
+  }
+
   var total = Tally {}
   for row in @area.bottom..@area.top + 1 {
     invariant total.missed >= 0 and total.protected_lost >= 0
@@ -129,7 +143,22 @@ pub fn Window.tally(self, defects: Defects) -> Tally {
       }
     }
 
-    total.add(@tally_row(row, defects))
+    invariant total.missed == range_list(@area.bottom, row)
+      .sum(y => count_in_row(@area, y, (x, at) => @misses(defects, x, at)))
+    invariant total.sacrificed == range_list(@area.bottom, row)
+      .sum(y => count_in_row(@area, y, (x, at) => @sacrifices(defects, x, at)))
+    invariant total.protected_lost == range_list(@area.bottom, row)
+      .sum(y => count_in_row(@area, y, (x, at) => @loses_protected(defects, x, at)))
+
+    spec columns = range_list(@area.left, @area.right + 1)
+    proof count_same(columns, x => @misses(nearby, x, row), x => @misses(defects, x, row))
+    proof count_same(columns, x => @sacrifices(nearby, x, row), x => @sacrifices(defects, x, row))
+    proof count_same(
+      columns,
+      x => @loses_protected(nearby, x, row),
+      x => @loses_protected(defects, x, row),
+    )
+    total.add(@tally_row(row, nearby))
   }
 
   total
