@@ -1,0 +1,36 @@
+#!/bin/sh
+# Runs both commands at a real camera's size and at the format's limits, where the best is known.
+set -e
+
+# Checks that both commands report this many rectangles and sacrificed pixels.
+expect_totals() {
+  "$PROGRAM" write camera defects --out guider.bpr > written
+  "$PROGRAM" compare camera defects > compared
+  tail -qn 1 written compared | tr -s ' ' > totals
+  printf 'total %s %s\ntotal new %s 0 %s 0\n' "$1" "$2" "$1" "$2" | diff - totals
+}
+
+# A 4096 by 4096 sensor with 16 amplifiers. Each has 8 columns in which every other pixel is bad,
+# with protected strips between them. That's 131,072 bad pixels, and 1,023 good ones a column.
+awk 'BEGIN {
+  for (i = 0; i < 8; i++) {
+    x = i * 512 "-" i * 512 + 511
+    print "amplifier L" i, x, "0-2047 lower-left"
+    print "amplifier U" i, x, "2048-4095 upper-right"
+  }
+}' > camera
+awk 'BEGIN {
+  for (x = 10; x < 4096; x += 64) {
+    print "protect", x + 20, "0-4095"
+    for (y = 0; y < 4096; y += 2) print "bad", x, y
+  }
+}' > defects
+expect_totals 128 $((128 * 1023))
+
+# 255 amplifiers that reach the last coordinate. Each has 9 bad pixels, and two are close together.
+awk 'BEGIN { for (x = 65281; x <= 65535; x++) print "amplifier A" x, x, "60000-65535 upper-left" }' > camera
+awk 'BEGIN {
+  for (i = 0; i < 8; i++) print "bad 65281-65535", 65535 - i * 700
+  print "bad 65281-65535 65533"
+}' > defects
+expect_totals $((255 * 8)) 255
