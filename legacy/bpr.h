@@ -35,6 +35,9 @@ typedef struct {
   bpr_amp amps[BPR_MAX_AMPS];
 } bpr_camera;
 
+/* Cuts `rect` down to `area`. Returns 0 if nothing is left. */
+int bpr_clip(bpr_rect *rect, bpr_rect area);
+
 /* Fills `file`, which has BPR_FILE_SIZE bytes. The defects are in sensor coordinates. */
 void bpr_write(const bpr_camera *camera, const bpr_rect *defects, size_t defect_count,
                unsigned char *file);
@@ -49,7 +52,9 @@ typedef struct {
 const char *bpr_load(const bpr_camera *camera, const unsigned char *file, size_t size,
                      bpr_mask *mask);
 
-/* For each sensor pixel from x0 to x1 in row y, sets a byte of `row` to 1 if it's masked, or 0. */
-void bpr_mask_row(const bpr_mask *mask, long y, long x0, long x1, unsigned char *row);
+/* Sets a byte of `pixels` to 1 for each masked pixel in this window of the sensor, and to 0 for
+ * each of the others. The bottom row comes first.
+ */
+void bpr_mask_window(const bpr_mask *mask, bpr_rect window, unsigned char *pixels);
 
 #endif

@@ -41,15 +41,16 @@ static bpr_rect to_sensor(const bpr_amp *amp, bpr_rect slot) {
   return rect;
 }
 
-void bpr_mask_row(const bpr_mask *mask, long y, long x0, long x1, unsigned char *row) {
-  memset(row, 0, (size_t)(x1 - x0 + 1));
+void bpr_mask_window(const bpr_mask *mask, bpr_rect window, unsigned char *pixels) {
+  size_t width = (size_t)(window.x1 - window.x0 + 1);
+  memset(pixels, 0, width * (size_t)(window.y1 - window.y0 + 1));
   for (int amp = 0; amp < mask->camera.amp_count; amp++) {
     for (int i = 0; i < mask->tables[amp].used; i++) {
       bpr_rect rect = to_sensor(&mask->camera.amps[amp], mask->tables[amp].slots[i]);
-      long first = rect.x0 > x0 ? rect.x0 : x0;
-      long last = rect.x1 < x1 ? rect.x1 : x1;
-      if (rect.y0 <= y && y <= rect.y1 && first <= last) {
-        memset(row + (first - x0), 1, (size_t)(last - first + 1));
+      if (!bpr_clip(&rect, window)) continue;
+      for (long y = rect.y0; y <= rect.y1; y++) {
+        unsigned char *row = pixels + (size_t)(y - window.y0) * width;
+        memset(row + (rect.x0 - window.x0), 1, (size_t)(rect.x1 - rect.x0 + 1));
       }
     }
   }

@@ -7,8 +7,7 @@
 static long lesser(long a, long b) { return a < b ? a : b; }
 static long greater(long a, long b) { return a > b ? a : b; }
 
-/* Cuts `rect` down to `area`. Returns 0 if nothing is left. */
-static int clip(bpr_rect *rect, bpr_rect area) {
+int bpr_clip(bpr_rect *rect, bpr_rect area) {
   rect->x0 = greater(rect->x0, area.x0);
   rect->x1 = lesser(rect->x1, area.x1);
   rect->y0 = greater(rect->y0, area.y0);
@@ -47,7 +46,7 @@ static void put_table(unsigned char *table, const bpr_amp *amp, const bpr_rect *
   int used = 0;
   for (size_t i = 0; i < defect_count; i++) {
     bpr_rect defect = defects[i];
-    if (!clip(&defect, amp->area)) continue;
+    if (!bpr_clip(&defect, amp->area)) continue;
     if (used == BPR_SLOTS || (used > 0 && continues_column(slots[used - 1], defect))) {
       stretch(&slots[used - 1], defect);
     } else {

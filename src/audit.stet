@@ -13,8 +13,15 @@ pub data Finding { amplifier: Amplifier, slots: List<Slot>, tally: Tally }
 
 pub type Fault = unreadable(Text) | crosses_boundary | misses_bad_pixel | masks_protected_pixel
 
+// A call for each row is slow, and one for a whole amplifier would hold several copies of its mask.
+const rows_per_call = 64
+
 fn tally_area(mask: Mask, area: Rect, defects: Defects) -> Tally {
-  rows = List.filled_by(area.height(), up => mask.row(area.bottom + up, area.left, area.right))
+  var rows = List<List<Bool>>()
+  for bottom in area.bottom..=area.top by rows_per_call {
+    rows.append(mask.rows(Rect { ..area, bottom, top: min(bottom + rows_per_call - 1, area.top) }))
+  }
+
   Window { area, rows }.tally(defects)
 }
 

@@ -31,3 +31,12 @@ test "a rectangle that's one pixel too wide or too tall is refused" {
 test "a file that the old reader won't load is refused" {
   expect verify(guider, listed, "junk") fails :unreadable("not a BPR file")
 }
+
+test "every row is counted once, however many calls it takes" {
+  height = each(63, 64, 65, 128, 129)
+  area = rect(0, 1, 5, 4 + height)
+  camera = one_amplifier(area)
+  findings =
+    verify(camera, Defects { bad: [pixel(1, area.top)] }, defect_file.encode(camera, [[area]]))
+  expect total(findings).sacrificed == 2 * height - 1
+}

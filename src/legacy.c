@@ -58,12 +58,15 @@ static RectList legacy_Mask_slots(Mask *self, int64_t amplifier) {
   return slots;
 }
 
-static BoolList legacy_Mask_row(Mask *self, int64_t y, int64_t left, int64_t right) {
+static BoolListList legacy_Mask_rows(Mask *self, Rect area) {
   _Static_assert(sizeof(bool) == 1, "the old reader's bytes are used as bools");
-  size_t width = right - left + 1;
-  bool *row = stet_allocate(width);
-  bpr_mask_row((const bpr_mask *)self, y, left, right, (unsigned char *)row);
-  return (BoolList){row, width};
+  size_t width = area.right - area.left + 1, height = area.top - area.bottom + 1;
+  bool *pixels = stet_allocate(width * height);
+  bpr_mask_window((const bpr_mask *)self, to_old_rect(area), (unsigned char *)pixels);
+
+  BoolListList rows = {0};
+  for (size_t y = 0; y < height; y++) stet_push(&rows, {pixels + y * width, width});
+  return rows;
 }
 
 static void legacy_free_Mask(Mask *self) { free(self); }

@@ -1,7 +1,7 @@
 // The older C code in legacy/, which legacy.c connects to this port.
 import glue
 import ./camera { Camera }
-import ./geometry { Coordinate, Rect }
+import ./geometry { Rect }
 
 // A file that the old reader has loaded.
 pub foreign type Mask
@@ -15,8 +15,6 @@ pub port Legacy {
   // Returns the rectangles of the amplifier at this position, in its own coordinates.
   Mask.slots(self, amplifier: Size) readonly -> List<Rect>
 
-  // Says which of the sensor's pixels are masked, from `left` to `right` in row y.
-  Mask.row(self, y: Coordinate, left: Coordinate, right: Coordinate) readonly -> List<Bool>
-    require left <= right
-    guarded claim result.size == right - left + 1
+  // Says which pixels are masked in this area of the sensor, with the bottom row first.
+  Mask.rows(self, area: Rect) readonly -> List<List<Bool>>
 }

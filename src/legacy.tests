@@ -47,10 +47,8 @@ test "the old writer stretches its last slot over what doesn't fit" {
 
 // Draws the sensor's 5 by 4 pixels at the origin, with the top row first.
 fn picture(mask: Mask) -> Text {
-  rows = [3, 2, 1, 0].map(
-    y => mask.row(y, 0, 4).map(is_masked => if is_masked { "#" } else { "." }).join("")
-  )
-  rows.join(" ")
+  rows = mask.rows(rect(0, 4, 0, 3)).reversed()
+  rows.map(row => row.map(is_masked => if is_masked { "#" } else { "." }).join("")).join(" ")
 }
 
 table expected_picture(corner: Corner) -> Str {

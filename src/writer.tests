@@ -3,13 +3,13 @@ import random
 import ./audit
 import ./camera { Corner }
 import ./legacy { Legacy, Mask }
-import ./samples { Corners, pixel, pixels, quadrants }
+import ./samples { Corners, pixel, pixels, quadrants, small_sensor }
 import ./tally { Tally }
 
 fn masked_pixels(mask: Mask) -> Set<(Int, Int)> {
   var masked = Set<(Int, Int)>()
-  for y in 0..=11 {
-    for x, is_masked in mask.row(y, 0, 11) {
+  for y, row in mask.rows(small_sensor) {
+    for x, is_masked in row {
       if is_masked { masked.add((x, y)) }
     }
   }
