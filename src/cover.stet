@@ -13,7 +13,7 @@ pub fn choose(area: Rect, defects: Defects, limit: Size) -> List<Rect>? {
   bad.dedup()
   obstacles = area.clip(defects.protected).sorted().flat_map(protected => protected.without(bad))
 
-  merged = merge.down_to(bad, limit, rect => not rect.overlaps_any(obstacles))
+  merged = merge.down_to(merge.join_columns(bad), limit, rect => not rect.overlaps_any(obstacles))
     else try merge_within_zones(bad, obstacles, limit)
   refine.improve(merged, bad, limit, rect => not rect.overlaps_any(obstacles))
 }

@@ -43,3 +43,14 @@ test "bad pixels in a protected area are masked exactly, while the slots last" {
   expect choose(small_sensor, defects, 9) == diagonal
   expect choose(small_sensor, defects, 8) is none
 }
+
+test "eight ragged columns cost nothing, as with the old writer" (seed: u64) {
+  var rng = random.new(seed), bad = List<Rect>()
+  for x in 0..8 {
+    bottom = rng.below(20)
+    for y in bottom..=bottom + rng.below(20) { bad.push(pixel(x, y)) }
+  }
+
+  expect choose(rect(0, 7, 0, 39), Defects { bad }, 8) is some(rects)
+    and pixels(rects) == pixels(bad)
+}

@@ -61,3 +61,22 @@ fn sorted_along_longer_side(rects: [Rect]) -> List<Rect> {
   is_tall = geometry.bounds(rects) is some(whole) and whole.height() > whole.width()
   rects.sorted_by(rect => if is_tall { rect.bottom } else { rect.left })
 }
+
+// Joins the rectangles that continue one another up a column, which masks no new pixel. Doing this
+// first keeps ties between free joins from breaking up bad columns that stand side by side.
+pub fn join_columns(rects: [Rect]) -> List<Rect> {
+  var columns = List<Rect>()
+  for rect in rects.sorted() {
+    if edit columns.last() is some(last) and continues_upward(last, rect) {
+      last = last.joined(rect)
+    } else {
+      columns.push(rect)
+    }
+  }
+
+  columns
+}
+
+fn continues_upward(lower: Rect, upper: Rect) -> Bool {
+  lower.left == upper.left and lower.right == upper.right and upper.bottom <= lower.top + 1
+}
