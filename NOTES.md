@@ -22,3 +22,5 @@
 - Defects and protected areas may repeat or overlap, and a pixel still counts once.
 - The order of the defect list's lines doesn't change the new writer's file.
 - `write` refuses an --out that is one of its inputs, and saves the file before it prints the report.
+- If the new writer refuses, `compare` prints just the old writer's rows, and exits with 1.
+- An empty defect list gives a file that masks nothing.
