@@ -9,8 +9,18 @@ pub data Rect { left: Coordinate, right: Coordinate, bottom: Coordinate, top: Co
 
 Rect is Ordered
 
-pub fn Rect.width(self) -> Int { @right - @left + 1 }
-pub fn Rect.height(self) -> Int { @top - @bottom + 1 }
+pub fn Rect.width(self) -> Int {
+  claim every x: Int { @has(x, @bottom) == (0 <= x - @left < result) }
+
+  @right - @left + 1
+}
+
+pub fn Rect.height(self) -> Int {
+  claim every y: Int { @has(@left, y) == (0 <= y - @bottom < result) }
+
+  @top - @bottom + 1
+}
+
 pub fn Rect.pixel_count(self) -> Int { @width() * @height() }
 
 pub spec fn Rect.has(self, x: Int, y: Int) -> Bool { @left <= x <= @right and @bottom <= y <= @top }
@@ -20,14 +30,28 @@ pub spec fn covers(rects: [Rect], x: Int, y: Int) -> Bool {
 }
 
 pub fn Rect.contains(self, other: Rect) -> Bool {
+  claim result == every x: Int, y: Int {
+    if other.has(x, y) { @has(x, y) }
+  }
+
+  prove other.has(other.left, other.bottom) and other.has(other.right, other.top)
   @left <= other.left and other.right <= @right and @bottom <= other.bottom and other.top <= @top
 }
 
 pub fn Rect.overlaps(self, other: Rect) -> Bool {
+  claim result == any x: Int, y: Int { @has(x, y) and other.has(x, y) }
+
+  spec corner = (max(@left, other.left), max(@bottom, other.bottom))
+  prove (@has(corner.0, corner.1) and other.has(corner.0, corner.1))
+    == (corner.0 <= min(@right, other.right) and corner.1 <= min(@top, other.top))
   @left <= other.right and other.left <= @right and @bottom <= other.top and other.bottom <= @top
 }
 
-pub fn Rect.overlaps_any(self, others: [Rect]) -> Bool { others.any(other => @overlaps(other)) }
+pub fn Rect.overlaps_any(self, others: [Rect]) -> Bool {
+  claim result == any x: Int, y: Int { @has(x, y) and covers(others, x, y) }
+
+  others.any(other => @overlaps(other))
+}
 
 pub fn Rect.intersection(self, other: Rect) -> Rect? {
   claim every x: Int, y: Int {
@@ -61,6 +85,13 @@ pub fn Rect.joining_cost(self, other: Rect) -> Int {
 
 // Returns the smallest rectangle that contains them all, or none if there aren't any.
 pub fn bounds(rects: [Rect]) -> Rect? {
+  claim (result is none) == rects.is_empty()
+  claim if result is some(whole) {
+    every outer: Rect {
+      outer.contains(whole) == every rect in rects { outer.contains(rect) }
+    }
+  }
+
   var whole = try rects.first()
   for rect in rects { whole = whole.joined(rect) }
   whole
@@ -68,6 +99,9 @@ pub fn bounds(rects: [Rect]) -> Rect? {
 
 // Returns the parts of `rects` that are inside this one.
 pub fn Rect.clip(self, rects: [Rect]) -> List<Rect> {
+  claim every x: Int, y: Int { covers(result, x, y) == (@has(x, y) and covers(rects, x, y)) }
+  claim every part in result { @contains(part) }
+
   rects.filter_map(rect => @intersection(rect))
 }
 
@@ -90,11 +124,28 @@ pub fn Rect.below_and_above(self, hole: Rect) -> List<Rect> {
   parts
 }
 
+// Says whether a pixel is in one of these parts, and in none of the holes that are listed with it.
+spec fn is_uncut(parts: [(Rect, List<Rect>)], x: Int, y: Int) -> Bool {
+  any entry in parts { entry.0.has(x, y) and not covers(entry.1, x, y) }
+}
+
 // Returns this rectangle's pixels that are in none of the holes, as rectangles that don't overlap.
 pub fn Rect.without(self, holes: [Rect]) -> List<Rect> {
+  claim every x: Int, y: Int {
+    covers(result, x, y) == (@has(x, y) and not covers(holes, x, y))
+  }
+
   var kept = List<Rect>()
   var pending: List<(Rect, List<Rect>)> = [(self, @clip(holes).sorted())]
   while pending.pop() is some((part, inside)) {
+    invariant every x: Int, y: Int {
+      (covers(kept, x, y) or is_uncut(pending, x, y)) == (@has(x, y) and not covers(holes, x, y))
+    }
+
+    invariant every entry in pending {
+      every hole in entry.1 { entry.0.contains(hole) }
+    }
+
     // Cutting at the middle hole leaves about half of the others on each side, as in a quicksort.
     hole = inside.get(inside.size / 2) else {
       kept.push(part)
@@ -102,7 +153,23 @@ pub fn Rect.without(self, holes: [Rect]) -> List<Rect> {
     }
 
     column = Rect { ..part, left: hole.left, right: hole.right }
-    for rest in part.beside(hole) + column.below_and_above(hole) {
+    around = part.beside(hole) + column.below_and_above(hole)
+    prove every x: Int, y: Int {
+      covers(around, x, y) == (part.has(x, y) and not hole.has(x, y))
+    }
+
+    spec waiting = pending
+    for index, rest in around {
+      invariant every x: Int, y: Int {
+        is_uncut(pending, x, y)
+          == (is_uncut(waiting, x, y)
+            or (covers(around[..index], x, y) and not covers(inside, x, y)))
+      }
+
+      invariant every entry in pending {
+        every each in entry.1 { entry.0.contains(each) }
+      }
+
       pending.push((rest, rest.clip(inside)))
     }
   }
