@@ -29,6 +29,12 @@ pub spec fn covers(rects: [Rect], x: Int, y: Int) -> Bool {
   any rect in rects { rect.has(x, y) }
 }
 
+pub spec fn covers_all(rects: [Rect], others: [Rect]) -> Bool {
+  every x: Int, y: Int {
+    if covers(others, x, y) { covers(rects, x, y) }
+  }
+}
+
 pub fn Rect.contains(self, other: Rect) -> Bool {
   claim result == every x: Int, y: Int {
     if other.has(x, y) { @has(x, y) }
@@ -36,6 +42,10 @@ pub fn Rect.contains(self, other: Rect) -> Bool {
 
   prove other.has(other.left, other.bottom) and other.has(other.right, other.top)
   @left <= other.left and other.right <= @right and @bottom <= other.bottom and other.top <= @top
+}
+
+pub spec fn Rect.is_inside_any(self, others: [Rect]) -> Bool {
+  any other in others { other.contains(self) }
 }
 
 pub fn Rect.overlaps(self, other: Rect) -> Bool {

@@ -1,5 +1,5 @@
 // Reduces many rectangles to a few, by always joining the pair that masks the fewest new pixels.
-import ./geometry { Rect }
+import ./geometry { Rect, covers, covers_all }
 
 // Comparing every pair is quadratic, so a longer list than this is first merged in halves.
 const batch_size = 64
@@ -12,7 +12,13 @@ Pair is Ordered
 // A rectangle that has been joined to another becomes none, so that positions never change.
 data Batch { rects: List<Rect?> = [], pairs: Heap<Pair> = Heap() }
 
+spec fn Batch.covers(self, x: Int, y: Int) -> Bool {
+  any entry in @rects { entry is some(rect) and rect.has(x, y) }
+}
+
 fn Batch.add(edit self, rect: Rect) {
+  claim @rects == old @rects + [some(rect)]
+
   for first, entry in @rects {
     other = entry else continue
     @pairs.push(
@@ -25,10 +31,29 @@ fn Batch.add(edit self, rect: Rect) {
 }
 
 fn merge_batch(rects: [Rect], limit: Size, is_allowed: fn(Rect) -> Bool) -> List<Rect>? {
+  claim if result is some(merged) { merged.size <= limit and covers_all(merged, rects) }
+  claim if result is some(merged) and rects.all(rect => is_allowed(rect)) {
+    merged.all(rect => is_allowed(rect))
+  }
+
   var batch = Batch {}, count = rects.size
-  for rect in rects { batch.add(rect) }
+  for index, rect in rects {
+    invariant batch.rects.size == index and every at in 0..index { batch.rects[at] == rects[at] }
+
+    batch.add(rect)
+  }
 
   while batch.pairs.pop((a, b) => a < b) is some(pair) {
+    invariant every x: Int, y: Int {
+      if covers(rects, x, y) { batch.covers(x, y) }
+    }
+
+    invariant if rects.all(rect => is_allowed(rect)) {
+      every entry in batch.rects {
+        if entry is some(rect) { is_allowed(rect) }
+      }
+    }
+
     if count <= limit and pair.cost > 0 { break }
     first = batch.rects[pair.first] else continue
     second = batch.rects[pair.second] else continue
@@ -48,6 +73,11 @@ fn merge_batch(rects: [Rect], limit: Size, is_allowed: fn(Rect) -> Bool) -> List
 // Returns at most `limit` rectangles that contain all of these, making only those that are
 // allowed. Returns none if it runs out of allowed pairs first, though another order might not have.
 pub fn down_to(rects: [Rect], limit: Size, is_allowed: fn(Rect) -> Bool) -> List<Rect>? {
+  claim if result is some(merged) { merged.size <= limit and covers_all(merged, rects) }
+  claim if result is some(merged) and rects.all(rect => is_allowed(rect)) {
+    merged.all(rect => is_allowed(rect))
+  }
+
   if rects.size <= batch_size { return merge_batch(rects, limit, is_allowed) }
 
   ordered = sorted_along_longer_side(rects)
@@ -65,8 +95,18 @@ fn sorted_along_longer_side(rects: [Rect]) -> List<Rect> {
 // Joins the rectangles that continue one another up a column, which masks no new pixel. Doing this
 // first keeps ties between free joins from breaking up bad columns that stand side by side.
 pub fn join_columns(rects: [Rect]) -> List<Rect> {
+  claim every x: Int, y: Int { covers(result, x, y) == covers(rects, x, y) }
+
   var columns = List<Rect>()
-  for rect in rects.sorted() {
+  ordered = rects.sorted()
+  for index, rect in ordered {
+    invariant every x: Int, y: Int { covers(columns, x, y) == covers(ordered[..index], x, y) }
+    invariant if columns.last() is some(last) {
+      every later in ordered[index..] {
+        (last.left, last.right, last.bottom) <= (later.left, later.right, later.bottom)
+      }
+    }
+
     if edit columns.last() is some(last) and continues_upward(last, rect) {
       last = last.joined(rect)
     } else {
