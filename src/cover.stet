@@ -1,26 +1,56 @@
 // Chooses one amplifier's rectangles.
 import ./defects { Defects }
-import ./geometry { Rect }
+import ./geometry { Rect, covers, is_within_bounds }
 import ./merge
 import ./refine
 import ./zones
 
+// The rules that one amplifier's rectangles have to keep.
+pub spec fn keeps_rules(rects: [Rect], area: Rect, defects: Defects, limit: Int) -> Bool {
+  rects.size <= limit
+    and every x: Int, y: Int { is_right_at(covers(rects, x, y), area, defects, x, y) }
+}
+
+spec fn is_right_at(is_masked: Bool, area: Rect, defects: Defects, x: Int, y: Int) -> Bool {
+  if not area.has(x, y) { return not is_masked }
+  if covers(defects.bad, x, y) { return is_masked }
+  not (is_masked and covers(defects.protected, x, y))
+}
+
 // Returns at most `limit` rectangles within `area` that mask its bad pixels and none of its
 // protected good ones, or none if that can't be done.
 pub fn choose(area: Rect, defects: Defects, limit: Size) -> List<Rect>? {
+  claim if result is some(rects) { keeps_rules(rects, area, defects, limit) }
+
   // Sorting keeps the list's order from deciding ties.
   var bad = area.clip(defects.bad).sorted()
   bad.dedup()
   obstacles = area.clip(defects.protected).sorted().flat_map(protected => protected.without(bad))
+  prove every x: Int, y: Int {
+    covers(bad, x, y) == (area.has(x, y) and covers(defects.bad, x, y))
+  }
 
-  merged = merge.down_to(merge.join_columns(bad), limit, rect => not rect.overlaps_any(obstacles))
+  prove every x: Int, y: Int {
+    covers(obstacles, x, y)
+      == (area.has(x, y) and covers(defects.protected, x, y) and not covers(bad, x, y))
+  }
+
+  merged = merge.down_to(merge.join_columns(bad), limit, rect => is_allowed(rect, area, obstacles))
     else try merge_within_zones(bad, obstacles, limit)
-  refine.improve(merged, bad, limit, rect => not rect.overlaps_any(obstacles))
+  prove merged.all(rect => is_allowed(rect, area, obstacles))
+  refine.improve(merged, bad, limit, rect => is_allowed(rect, area, obstacles))
+}
+
+fn is_allowed(rect: Rect, area: Rect, obstacles: [Rect]) -> Bool {
+  area.contains(rect) and not rect.overlaps_any(obstacles)
 }
 
 // Cheap joins can lead to a dead end among obstacles. Joins within a zone can't, since while there
 // are more rectangles than zones, two of them share one.
 fn merge_within_zones(bad: [Rect], obstacles: [Rect], limit: Size) -> List<Rect>? {
+  claim if result is some(rects) { zones.is_solution(rects, bad, obstacles, limit) }
+  claim if result is some(rects) { is_within_bounds(rects, bad) }
+
   found = try zones.find(bad, obstacles, limit)
   pieces = found.flat_map(zone => zone.clip(bad))
   merge.down_to(pieces, limit, rect => found.any(zone => zone.contains(rect)))

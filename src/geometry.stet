@@ -48,6 +48,15 @@ pub spec fn Rect.is_inside_any(self, others: [Rect]) -> Bool {
   any other in others { other.contains(self) }
 }
 
+// Whatever contains all of `others` contains all of `rects` too.
+pub spec fn is_within_bounds(rects: [Rect], others: [Rect]) -> Bool {
+  every outer: Rect {
+    if every other in others { outer.contains(other) } {
+      every rect in rects { outer.contains(rect) }
+    }
+  }
+}
+
 pub fn Rect.overlaps(self, other: Rect) -> Bool {
   claim result == any x: Int, y: Int { @has(x, y) and other.has(x, y) }
 
