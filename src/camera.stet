@@ -58,6 +58,10 @@ pub const max_amplifiers = 255
 // The amplifiers are in the order of a defect file's tables.
 pub data Camera { amplifiers: List<Amplifier> } where 1 <= amplifiers.size <= max_amplifiers
 
+pub spec fn Camera.has(self, x: Int, y: Int) -> Bool {
+  any amplifier in @amplifiers { amplifier.area.has(x, y) }
+}
+
 fn parse_amplifier(words: [Str]) -> Amplifier {
   ["amplifier", name, x, y, corner_word] = words else fail Problem.not_an_amplifier
   area = syntax.parse_area(x, y)

@@ -11,7 +11,8 @@ pub spec fn keeps_rules(rects: [Rect], area: Rect, defects: Defects, limit: Int)
     and every x: Int, y: Int { is_right_at(covers(rects, x, y), area, defects, x, y) }
 }
 
-spec fn is_right_at(is_masked: Bool, area: Rect, defects: Defects, x: Int, y: Int) -> Bool {
+// Says whether an amplifier with this area is right to mask a pixel, or right to leave it.
+pub spec fn is_right_at(is_masked: Bool, area: Rect, defects: Defects, x: Int, y: Int) -> Bool {
   if not area.has(x, y) { return not is_masked }
   if covers(defects.bad, x, y) { return is_masked }
   not (is_masked and covers(defects.protected, x, y))

@@ -3,13 +3,51 @@ import ./camera { Camera }
 import ./cover
 import ./defect_file { Table, slots_per_amplifier }
 import ./defects { Defects }
+import ./file_format { is_loadable, masks, table_masks }
+import ./geometry { covers }
 
 // The amplifiers that have too few slots to mask their bad pixels and spare their protected ones.
 pub data TooFewSlots { amplifiers: List<Text> }
 
+// The rules of SPEC.md, as the guider meets them in a file's bytes.
+pub spec fn is_fit(file: [u8], camera: Camera, defects: Defects) -> Bool {
+  is_loadable(camera, file)
+    and masks_every_bad_pixel(file, camera, defects)
+    and crosses_no_boundary(file, camera)
+    and spares_protected_pixels(file, camera, defects)
+}
+
+spec fn masks_every_bad_pixel(file: [u8], camera: Camera, defects: Defects) -> Bool {
+  every x: Int, y: Int {
+    if covers(defects.bad, x, y) and camera.has(x, y) { masks(camera, file, x, y) }
+  }
+}
+
+spec fn crosses_no_boundary(file: [u8], camera: Camera) -> Bool {
+  every index, amplifier in camera.amplifiers {
+    every x: Int, y: Int {
+      if table_masks(file, index, amplifier, x, y) { amplifier.area.has(x, y) }
+    }
+  }
+}
+
+spec fn spares_protected_pixels(file: [u8], camera: Camera, defects: Defects) -> Bool {
+  every x: Int, y: Int {
+    if masks(camera, file, x, y) and covers(defects.protected, x, y) { covers(defects.bad, x, y) }
+  }
+}
+
 pub fn make_file(camera: Camera, defects: Defects) -> List<u8> {
+  claim if succeeds { is_fit(result, camera, defects) }
+
   var tables = List<Table>(), crowded = List<Text>()
-  for amplifier in camera.amplifiers {
+  for index, amplifier in camera.amplifiers {
+    invariant if crowded.is_empty() {
+      tables.size == index and every done, rects in tables {
+        cover.keeps_rules(rects, camera.amplifiers[done].area, defects, slots_per_amplifier)
+      }
+    }
+
     match cover.choose(amplifier.area, defects, slots_per_amplifier) {
       some(rects) => tables.push(rects.sorted())
       none => crowded.push(amplifier.name)
