@@ -3,7 +3,7 @@ import ./camera { Amplifier, Camera }
 import ./defects { Defects }
 import ./geometry { Rect }
 import ./legacy { Mask }
-import ./tally { Tally, Window }
+import ./tally { Tally, Window, count_sacrificed, is_harmless, shows }
 
 // One of a file's rectangles, and the number of good pixels under it.
 pub data Slot { own: Rect, on_sensor: Rect, sacrificed: Int }
@@ -13,12 +13,52 @@ pub data Finding { amplifier: Amplifier, slots: List<Slot>, tally: Tally }
 
 pub type Fault = unreadable(Text) | crosses_boundary | misses_bad_pixel | masks_protected_pixel
 
+// Each of the old reader's answers so far showed the pixels in `masked`, and no others.
+spec fn reader_showed(masked: [Rect]) -> Bool {
+  every Mask.rows(_, area) returned rows { shows(rows, area, masked) }
+}
+
+// The counts are for the amplifier's whole area, and for each of its slots.
+spec fn Finding.is_exact(self, masked: [Rect], defects: Defects) -> Bool {
+  @tally.is_exact(@amplifier.area, masked, defects) and every slot in @slots {
+    slot.sacrificed == count_sacrificed(slot.on_sensor, masked, defects)
+  }
+}
+
+// These are the slots that the old reader listed at this position, and they fit the amplifier.
+spec fn Finding.has_slots_of(self, index: Int) -> Bool {
+  (every slot in @slots { @amplifier.to_sensor(slot.own) == slot.on_sensor })
+    and any Mask.slots(_, asked) returned listed {
+      asked == index and listed == @slots.map(slot => slot.own)
+    }
+}
+
+// There's a finding for each amplifier, and it's true of whichever pixels the old reader showed.
+spec fn are_faithful(findings: [Finding], camera: Camera, defects: Defects) -> Bool {
+  findings.map(finding => finding.amplifier) == camera.amplifiers
+    and (every index, finding in findings { finding.has_slots_of(index) })
+    and every masked: List<Rect> {
+      if reader_showed(masked) {
+        every finding in findings { finding.is_exact(masked, defects) }
+      }
+    }
+}
+
 // A call for each row is slow, and one for a whole amplifier would hold several copies of its mask.
 const rows_per_call = 64
 
 fn tally_area(mask: Mask, area: Rect, defects: Defects) -> Tally {
+  claim every masked: List<Rect> {
+    if reader_showed(masked) { result.is_exact(area, masked, defects) }
+  }
+
   var rows = List<List<Bool>>()
-  for bottom in area.bottom..=area.top by rows_per_call {
+  for bottom in area.bottom..area.top + 1 by rows_per_call {
+    invariant rows.size == min(bottom, area.top + 1) - area.bottom
+    invariant every masked: List<Rect> {
+      if reader_showed(masked) { shows(rows, area, masked) }
+    }
+
     rows.append(mask.rows(Rect { ..area, bottom, top: min(bottom + rows_per_call - 1, area.top) }))
   }
 
@@ -26,8 +66,26 @@ fn tally_area(mask: Mask, area: Rect, defects: Defects) -> Tally {
 }
 
 fn examine(mask: Mask, index: Size, amplifier: Amplifier, defects: Defects) -> Finding {
+  claim if succeeds { result.amplifier == amplifier and result.has_slots_of(index) }
+  claim if succeeds {
+    every masked: List<Rect> {
+      if reader_showed(masked) { result.is_exact(masked, defects) }
+    }
+  }
+
   var slots = List<Slot>()
-  for own in mask.slots(index) {
+  listed = mask.slots(index)
+  for at, own in listed {
+    invariant slots.map(slot => slot.own) == listed[..at]
+    invariant every slot in slots { amplifier.to_sensor(slot.own) == slot.on_sensor }
+    invariant every masked: List<Rect> {
+      if reader_showed(masked) {
+        every slot in slots {
+          slot.sacrificed == count_sacrificed(slot.on_sensor, masked, defects)
+        }
+      }
+    }
+
     on_sensor = amplifier.to_sensor(own) else fail Fault.crosses_boundary
     slots.push(Slot { own, on_sensor, sacrificed: tally_area(mask, on_sensor, defects).sacrificed })
   }
@@ -37,9 +95,20 @@ fn examine(mask: Mask, index: Size, amplifier: Amplifier, defects: Defects) -> F
 
 // Returns a finding for each amplifier.
 pub fn read_back(camera: Camera, defects: Defects, file: [u8]) -> List<Finding> {
+  claim before Mask.load(layout, loaded) { layout == camera and loaded == file }
+  claim if succeeds { are_faithful(result, camera, defects) }
+
   mask = Mask.load(camera, file) catch e { fail Fault.unreadable(e.message) }
   var findings = List<Finding>()
   for index, amplifier in camera.amplifiers {
+    invariant findings.map(finding => finding.amplifier) == camera.amplifiers[..index]
+    invariant every done, finding in findings { finding.has_slots_of(done) }
+    invariant every masked: List<Rect> {
+      if reader_showed(masked) {
+        every finding in findings { finding.is_exact(masked, defects) }
+      }
+    }
+
     findings.push(examine(mask, index, amplifier, defects))
   }
 
@@ -48,8 +117,14 @@ pub fn read_back(camera: Camera, defects: Defects, file: [u8]) -> List<Finding> 
 
 // Like `read_back`, but fails unless the file is fit for the guider.
 pub fn verify(camera: Camera, defects: Defects, file: [u8]) -> List<Finding> {
+  claim before Mask.load(layout, loaded) { layout == camera and loaded == file }
+  claim if succeeds { are_faithful(result, camera, defects) }
   claim if succeeds {
-    result.map(finding => finding.amplifier) == camera.amplifiers
+    every masked: List<Rect> {
+      if reader_showed(masked) {
+        every amplifier in camera.amplifiers { is_harmless(amplifier.area, masked, defects) }
+      }
+    }
   }
 
   claim if succeeds {
@@ -67,6 +142,8 @@ pub fn verify(camera: Camera, defects: Defects, file: [u8]) -> List<Finding> {
 
 pub fn total(findings: [Finding]) -> Tally {
   claim result.sacrificed == findings.sum(finding => finding.tally.sacrificed)
+  claim result.missed == findings.sum(finding => finding.tally.missed)
+  claim result.protected_lost == findings.sum(finding => finding.tally.protected_lost)
 
   var sum = Tally {}
   for finding in findings { sum.add(finding.tally) }

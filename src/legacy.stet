@@ -17,4 +17,5 @@ pub port Legacy {
 
   // Says which pixels are masked in this area of the sensor, with the bottom row first.
   Mask.rows(self, area: Rect) readonly -> List<List<Bool>>
+    guarded claim result.size == area.height()
 }

@@ -44,6 +44,64 @@ spec fn count_pixels(area: Rect, test: fn(Int, Int) -> Bool) -> Int {
   range_list(area.bottom, area.top + 1).sum(y => count_in_row(area, y, test))
 }
 
+// These are the counts for all of `area`, if the masked pixels are those in `masked`.
+pub spec fn Tally.is_exact(self, area: Rect, masked: [Rect], defects: Defects) -> Bool {
+  @missed == count_pixels(area, (x, y) => covers(defects.bad, x, y) and not covers(masked, x, y))
+    and @sacrificed == count_sacrificed(area, masked, defects)
+    and @protected_lost == count_pixels(
+      area,
+      (x, y) => covers(masked, x, y)
+        and not covers(defects.bad, x, y)
+        and covers(defects.protected, x, y),
+    )
+    and if @missed == 0 and @protected_lost == 0 { is_harmless(area, masked, defects) }
+}
+
+pub spec fn count_sacrificed(area: Rect, masked: [Rect], defects: Defects) -> Int {
+  count_pixels(area, (x, y) => covers(masked, x, y) and not covers(defects.bad, x, y))
+}
+
+pub spec fn is_harmless(area: Rect, masked: [Rect], defects: Defects) -> Bool {
+  every x: Int, y: Int {
+    if area.has(x, y) {
+      if covers(defects.bad, x, y) {
+        covers(masked, x, y)
+      } else {
+        not (covers(defects.protected, x, y) and covers(masked, x, y))
+      }
+    }
+  }
+}
+
+// These rows, which start at the area's lower left, show just the pixels in `masked`.
+pub spec fn shows(rows: [List<Bool>], area: Rect, masked: [Rect]) -> Bool {
+  every up, row in rows {
+    every across, is_masked in row {
+      is_masked == covers(masked, area.left + across, area.bottom + up)
+    }
+  }
+}
+
+proof fn same_count(area: Rect, one: fn(Int, Int) -> Bool, other: fn(Int, Int) -> Bool) {
+  require every x: Int, y: Int {
+    if area.has(x, y) { one(x, y) == other(x, y) }
+  }
+
+  claim count_pixels(area, one) == count_pixels(area, other)
+
+  prove every y in area.bottom..area.top + 1 {
+    count_in_row(area, y, one) == count_in_row(area, y, other)
+  } by {
+    count_same(range_list(area.left, area.right + 1), x => one(x, y), x => other(x, y))
+  }
+
+  sum_same(
+    range_list(area.bottom, area.top + 1),
+    y => count_in_row(area, y, one),
+    y => count_in_row(area, y, other),
+  )
+}
+
 // Says which of the area's pixels in row y are in any of the rectangles.
 fn paint_row(area: Rect, y: Int, rects: [Rect]) -> List<Bool> {
   require area.bottom <= y <= area.top
@@ -126,6 +184,28 @@ pub fn Window.tally(self, defects: Defects) -> Tally {
     every x: Int, y: Int {
       if @area.has(x, y) { @is_harmless_at(defects, x, y) }
     }
+  }
+
+  claim every masked: List<Rect> {
+    if shows(@rows, @area, masked) { result.is_exact(@area, masked, defects) }
+  } by {
+    same_count(
+      @area,
+      (x, y) => @misses(defects, x, y),
+      (x, y) => covers(defects.bad, x, y) and not covers(masked, x, y),
+    )
+    same_count(
+      @area,
+      (x, y) => @sacrifices(defects, x, y),
+      (x, y) => covers(masked, x, y) and not covers(defects.bad, x, y),
+    )
+    same_count(
+      @area,
+      (x, y) => @loses_protected(defects, x, y),
+      (x, y) => covers(masked, x, y)
+        and not covers(defects.bad, x, y)
+        and covers(defects.protected, x, y),
+    )
   }
 
   // Each row goes through the whole list, so drop what's elsewhere first.
