@@ -19,6 +19,7 @@
 ## Other rules
 - Amplifiers may differ in size and have gaps between them, but can't overlap or share a name.
 - A bad pixel that's on no amplifier is a mistake, and so is a protected area that touches none.
+- Lines end with LF or CR LF. A lone CR within a line is a mistake, even in a comment.
 - Defects and protected areas may repeat or overlap, and a pixel still counts once.
 - The order of the defect list's lines doesn't change the new writer's file.
 - `write` refuses an --out that is one of its inputs, and saves the file before it prints the report.

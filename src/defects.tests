@@ -23,6 +23,12 @@ test "a mistake in a list is reported with its line" {
   expect parse("bad 5-4 1") fails InvalidLine { problem: :backward_span, .. }
 }
 
+test "a comment can't swallow the lines after a lone carriage return" {
+  text = each("# tonight\rbad 1 1\r", "bad 1 1 # hot\rbad 2 2\n", "bad 1 1\rbad 2 2")
+  expect parse(text) fails InvalidLine { number: 1, problem: :lone_carriage_return }
+  expect parse("bad 1 1 # hot\r\r\nbad 2 2\r").bad == [pixel(1, 1), pixel(2, 2)]
+}
+
 test "a coordinate is digits that fit in 16 bits" {
   word = each("-1", "1-", "1-2-3", "+1", "1.5", "65536", "99999999999999999999999")
   expect parse("bad 1 {word}") fails InvalidLine { problem: :bad_span, .. }

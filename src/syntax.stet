@@ -13,6 +13,7 @@ pub table Problem       | message: LogLine {
   no_amplifiers         | "expected at least one amplifier"
   bad_off_sensor        | "a bad pixel here isn't on any amplifier"
   protected_off_sensor  | "none of this area is on an amplifier"
+  lone_carriage_return  | "a line has to end with LF or CR LF, and not with CR alone"
 }
 
 pub data InvalidLine { number: Int, problem: Problem }
@@ -20,6 +21,11 @@ pub data InvalidLine { number: Int, problem: Problem }
 // Passes on the words of each line that has any, and adds the line's number to a failure.
 pub fn each_line(text: Str, handle: fn([Str]) fails Problem) {
   for index, line in text.trim_prefix("\u{feff}").lines() {
+    // An editor shows what follows a lone CR as a new line, but a comment would swallow it.
+    if line.trim().has('\r') {
+      fail InvalidLine { number: index + 1, problem: :lone_carriage_return }
+    }
+
     (content, _) = line.cut('#')
     words = content.words().list()
     if words.is_empty() { continue }
