@@ -1,6 +1,6 @@
 // A camera's sensor is divided among amplifiers, and each reads out from a corner of its own.
 import ./geometry { Rect }
-import ./syntax { InvalidLine, Problem }
+import ./syntax { InvalidLine, Problem, spells_area, words_in }
 
 pub table Corner | word: Str     | is_right: Bool | is_upper: Bool {
   lower_left     | "lower-left"  | false          | false
@@ -62,6 +62,27 @@ pub spec fn Camera.has(self, x: Int, y: Int) -> Bool {
   any amplifier in @amplifiers { amplifier.area.has(x, y) }
 }
 
+spec fn describes(line: [u8], amplifier: Amplifier) -> Bool {
+  words = words_in(line)
+  words.size == 5
+    and words[0] == "amplifier"
+    and words[1] == amplifier.name
+    and spells_area(words[2], words[3], amplifier.area)
+    and words[4] == match amplifier.corner {
+      :lower_left => "lower-left"
+      :lower_right => "lower-right"
+      :upper_left => "upper-left"
+      :upper_right => "upper-right"
+    }
+}
+
+// There's an amplifier for each line that has any words, in the same order.
+pub spec fn are_described_by(amplifiers: [Amplifier], lines: [Str]) -> Bool {
+  described = lines.filter(line => words_in(line).size > 0)
+  described.size == amplifiers.size
+    and every index, line in described { describes(line, amplifiers[index]) }
+}
+
 fn parse_amplifier(words: [Str]) -> Amplifier {
   ["amplifier", name, x, y, corner_word] = words else fail Problem.not_an_amplifier
   area = syntax.parse_area(x, y)
@@ -69,8 +90,21 @@ fn parse_amplifier(words: [Str]) -> Amplifier {
   Amplifier { name, area, corner }
 }
 
+fn add_line(edit amplifiers: List<Amplifier>, line: Str) {
+  words = syntax.words(line)
+  if words.is_empty() { return }
+
+  new = parse_amplifier(words)
+  if amplifiers.size == max_amplifiers { fail Problem.too_many_amplifiers }
+  if amplifiers.any(other => other.name == new.name) { fail Problem.repeated_name }
+  if amplifiers.any(other => other.area.overlaps(new.area)) { fail Problem.overlapping_amplifier }
+  amplifiers.push(new)
+}
+
 // Reads lines such as "amplifier A 0-1023 0-2047 lower-left".
 pub fn Camera.parse(text: Str) -> Camera {
+  claim if succeeds { are_described_by(result.amplifiers, text.lines()) }
+
   // No pixel belongs to two amplifiers, so none is counted twice.
   claim if succeeds {
     every i, one in result.amplifiers {
@@ -79,13 +113,14 @@ pub fn Camera.parse(text: Str) -> Camera {
   }
 
   var amplifiers = List<Amplifier>()
-  syntax.each_line(text, words => {
-    new = parse_amplifier(words)
-    if amplifiers.size == max_amplifiers { fail Problem.too_many_amplifiers }
-    if amplifiers.any(other => other.name == new.name) { fail Problem.repeated_name }
-    if amplifiers.any(other => other.area.overlaps(new.area)) { fail Problem.overlapping_amplifier }
-    amplifiers.push(new)
-  })
+  lines = text.lines()
+  for index, line in lines {
+    invariant are_described_by(amplifiers, lines[..index])
+
+    add_line(edit amplifiers, line) catch problem {
+      fail InvalidLine { number: index + 1, problem }
+    }
+  }
 
   if amplifiers.is_empty() { fail InvalidLine { number: 1, problem: :no_amplifiers } }
   Camera { amplifiers }

@@ -1,4 +1,5 @@
-import ./samples { pixel, rect }
+import sim
+import ./samples { Corners, one_amplifier, pixel, pixels, rect }
 import ./syntax { InvalidLine }
 
 // A and B touch, and there's a gap between B and C.
@@ -42,4 +43,44 @@ test "a bad pixel has to be on an amplifier" {
 test "a protected area may span a gap or an edge, but can't miss the sensor" {
   expect parse("protect 15-40 0-20").protected == [rect(15, 40, 0, 20)]
   expect parse("protect 20-21 0-9") fails InvalidLine { problem: :protected_off_sensor, .. }
+}
+
+// Writes a line in any of the ways that an operator might.
+fn any_spelling(keyword: Str, area: Rect) -> Text {
+  spans = [(area.left, area.right), (area.bottom, area.top)].map(((low, high)) => {
+    if low == high and Sim.below(2) == 0 { "{low}" } else { "{low.zero_pad(Sim.below(7))}-{high}" }
+  })
+
+  words = [copy keyword, spans[0], spans[1]].join(sim.one_of([" ", "\t", "   "]))
+  before = sim.one_of(["", " ", "\n", "# bad 0 0\n"])
+  after = sim.one_of(["\n", "\r\n", "#\n", " # protect 0 0 # é\r\n"])
+  "{before}{words}{after}"
+}
+
+test "every list without a mistake is accepted" (bad: List<Rect>, protected: List<Rect>) {
+  var lines = bad.map(area => any_spelling("bad", area))
+  lines += protected.map(area => any_spelling("protect", area))
+  camera = one_amplifier(rect(0, 65_535, 0, 65_535))
+  expect Defects.parse(lines.join(""), camera) == Defects { bad, protected }
+}
+
+test "an area is refused only for its pixels that are off the sensor" (corners: Corners) {
+  near = corners.rect()
+  area = Rect { ..near, left: near.left + 15, right: near.right + 15 }
+  listed = pixels([area])
+  sensor = pixels([rect(0, 19, 0, 9), rect(22, 29, 0, 9)])
+  if sensor.has_all(listed) {
+    expect parse(any_spelling("bad", area)).bad == [area]
+  } else {
+    expect parse(any_spelling("bad", area)) fails InvalidLine { problem: :bad_off_sensor, .. }
+  }
+
+  if sensor.has_any(listed) {
+    expect parse(any_spelling("protect", area)).protected == [area]
+  } else {
+    expect parse(any_spelling("protect", area)) fails InvalidLine {
+      problem: :protected_off_sensor,
+      ..,
+    }
+  }
 }

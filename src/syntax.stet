@@ -18,19 +18,29 @@ pub table Problem       | message: LogLine {
 
 pub data InvalidLine { number: Int, problem: Problem }
 
-// Passes on the words of each line that has any, and adds the line's number to a failure.
-pub fn each_line(text: Str, handle: fn([Str]) fails Problem) {
-  for index, line in text.trim_prefix("\u{feff}").lines() {
-    // An editor shows what follows a lone CR as a new line, but a comment would swallow it.
-    if line.trim().has('\r') {
-      fail InvalidLine { number: index + 1, problem: :lone_carriage_return }
-    }
+// A line's words are those that come before any comment.
+pub spec fn words_in(line: [u8]) -> List<List<u8>> { line.cut('#').0.word_list() }
 
-    (content, _) = line.cut('#')
-    words = content.words().list()
-    if words.is_empty() { continue }
-    handle(words) catch problem { fail InvalidLine { number: index + 1, problem } }
+// The word is a number such as "7", or a range such as "7-9".
+spec fn spells_span(word: [u8], low: Int, high: Int) -> Bool {
+  (word.parse_digits(10) == low and high == low) or any dash, byte in word {
+    byte == '-'
+      and word[..dash].parse_digits(10) == low
+      and word[dash + 1..].parse_digits(10) == high
   }
+}
+
+pub spec fn spells_area(x: [u8], y: [u8], area: Rect) -> Bool {
+  spells_span(x, area.left, area.right) and spells_span(y, area.bottom, area.top)
+}
+
+pub fn words(line: Str) -> List<Str> {
+  claim if succeeds { result == words_in(line) }
+
+  // An editor shows what follows a lone CR as a new line, but a comment would swallow it.
+  if line.trim().has('\r') { fail Problem.lone_carriage_return }
+  (content, _) = line.cut('#')
+  content.words().list()
 }
 
 fn parse_coordinate(word: Str) -> Coordinate {
@@ -40,6 +50,8 @@ fn parse_coordinate(word: Str) -> Coordinate {
 
 // Reads "7" or "7-9".
 fn parse_span(word: Str) -> (Coordinate, Coordinate) {
+  claim if succeeds { spells_span(word, result.0, result.1) }
+
   (first, last) = word.cut('-')
   low = parse_coordinate(first)
   high = parse_coordinate(last else first)
@@ -48,6 +60,8 @@ fn parse_span(word: Str) -> (Coordinate, Coordinate) {
 }
 
 pub fn parse_area(x: Str, y: Str) -> Rect {
+  claim if succeeds { spells_area(x, y, result) }
+
   (left, right) = parse_span(x)
   (bottom, top) = parse_span(y)
   Rect { left, right, bottom, top }
