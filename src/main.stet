@@ -4,7 +4,7 @@ import cli
 import io
 import system
 import ./audit { Finding }
-import ./camera { Camera }
+import ./camera { Camera, are_described_by }
 import ./defect_file { slots_per_amplifier }
 import ./defects { Defects }
 import ./legacy { Legacy }
@@ -12,8 +12,20 @@ import ./report
 import ./syntax { InvalidLine }
 import ./writer
 
-// Nothing is saved but bytes that have passed the check through the old reader.
-claim before io.save(_, saved) { audit.verify(file: saved) returned _ }
+// Nothing is saved but to --out. The bytes keep the rules for the camera and the list that the
+// command line named, and have passed the check through the old reader with those same two.
+claim before io.save(path, saved) {
+  any cli.read<Command>(_, _, _, _, _) returned command {
+    command is :write(camera_file, defects_file, output)
+      and path == output.out.path()
+      and any audit.verify(camera, defects, file) returned _ {
+        file == saved
+          and were_read(camera, defects, camera_file, defects_file)
+          and writer.is_fit(saved, camera, defects)
+      }
+  }
+}
+
 claim never uses files except [files.read, io.save]
 
 // Writes the files that tell the guiding software which pixels to ignore.
@@ -33,6 +45,22 @@ Output is cli.Cli { out as "-o --out FILE" }
 // Each case holds the message for the user.
 type Failure = too_few_slots(Text) | invalid_input(Text) | write_failed(Text)
 
+// These are what the two files said.
+spec fn were_read(
+  camera: Camera,
+  defects: Defects,
+  camera_file: cli.File,
+  defects_file: cli.File,
+) -> Bool {
+  (any io.read_text(path, _) returned text {
+    path == camera_file.path() and are_described_by(camera.amplifiers, text.lines())
+  })
+    and (any io.read_text(path, _) returned text {
+      path == defects_file.path() and defects.are_listed_in(text.lines())
+    })
+    and defects.are_on(camera)
+}
+
 fn parse_file<T: Owned>(file: cli.File, parse: fn(Str) -> T fails InvalidLine) -> T {
   text = io.read_text(file.path()) catch e { fail Failure.invalid_input("{e.unquoted()}") }
   parse(text) catch e {
@@ -41,6 +69,8 @@ fn parse_file<T: Owned>(file: cli.File, parse: fn(Str) -> T fails InvalidLine) -
 }
 
 fn read_inputs(camera_file: cli.File, defects_file: cli.File) -> (Camera, Defects) {
+  claim if succeeds { were_read(result.0, result.1, camera_file, defects_file) }
+
   camera = parse_file(camera_file, text => Camera.parse(text))
   defects = parse_file(defects_file, text => Defects.parse(text, camera))
   (camera, defects)
@@ -70,10 +100,23 @@ fn refuse_to_overwrite(input: cli.File, out: cli.File) {
 }
 
 fn print(text: Str) {
+  claim if succeeds { io.printed() == text.bytes }
+
   io.write_stdout(text) catch e { fail Failure.write_failed("the report is incomplete: {e}") }
 }
 
 fn write(camera_file: cli.File, defects_file: cli.File, out: cli.File) {
+  // The report is about the file that was saved.
+  claim before print(text) {
+    any audit.verify(camera, defects, file) returned findings {
+      were_read(camera, defects, camera_file, defects_file)
+        and text == report.sacrifices(findings)
+        and any io.save(_, saved, _) returned _ { saved == file }
+    }
+  }
+
+  claim if succeeds { print returned _ }
+
   (camera, defects) = read_inputs(camera_file, defects_file)
   refuse_to_overwrite(camera_file, out)
   refuse_to_overwrite(defects_file, out)

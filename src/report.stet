@@ -25,20 +25,36 @@ fn rectangle_table(findings: [Finding]) -> Text {
   unicode.format_table(rows, [:left, :left, :left, :left, :left, :right])
 }
 
-fn totals_table(findings: [Finding]) -> Text {
+fn totals_rows(findings: [Finding]) -> List<List<Text>> {
+  claim result.size == findings.size + 2 and every row in result { row.size == 3 }
+  claim result[0][2] == "sacrificed"
+  claim every index, finding in findings {
+    row = result[index + 1]
+    row[0] == finding.amplifier.name and row[2] == signed_decimal(finding.tally.sacrificed)
+  }
+
+  claim result[findings.size + 1][2]
+    == signed_decimal(findings.sum(finding => finding.tally.sacrificed))
+
   var rows: List<List<Text>> = [["amplifier", "rectangles", "sacrificed"]]
   for finding in findings {
     rows.push([finding.amplifier.name, "{finding.slots.size}", "{finding.tally.sacrificed}"])
   }
 
   rows.push(["total", "{slot_count(findings)}", "{audit.total(findings).sacrificed}"])
-  unicode.format_table(rows, [:left, :right, :right])
+  rows
+}
+
+fn totals_table(findings: [Finding]) -> Text {
+  unicode.format_table(totals_rows(findings), [:left, :right, :right])
 }
 
 fn slot_count(findings: [Finding]) -> Int { findings.sum(finding => finding.slots.size) }
 
 // Says where good pixels were sacrificed, and how many.
 pub fn sacrifices(findings: [Finding]) -> Text {
+  claim result.ends_with(unicode.format_table(totals_rows(findings), [:left, :right, :right]))
+
   "{rectangle_table(findings)}\n{totals_table(findings)}"
 }
 
