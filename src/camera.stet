@@ -62,6 +62,12 @@ pub spec fn Camera.has(self, x: Int, y: Int) -> Bool {
   any amplifier in @amplifiers { amplifier.area.has(x, y) }
 }
 
+pub spec fn Camera.has_no_overlap(self) -> Bool {
+  every i, one in @amplifiers {
+    every j in 0..i { not @amplifiers[j].area.overlaps(one.area) }
+  }
+}
+
 spec fn describes(line: [u8], amplifier: Amplifier) -> Bool {
   words = words_in(line)
   words.size == 5
@@ -106,11 +112,7 @@ pub fn Camera.parse(text: Str) -> Camera {
   claim if succeeds { are_described_by(result.amplifiers, text.lines()) }
 
   // No pixel belongs to two amplifiers, so none is counted twice.
-  claim if succeeds {
-    every i, one in result.amplifiers {
-      every j in 0..i { not result.amplifiers[j].area.overlaps(one.area) }
-    }
-  }
+  claim if succeeds { result.has_no_overlap() }
 
   var amplifiers = List<Amplifier>()
   lines = text.lines()

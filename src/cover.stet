@@ -18,10 +18,15 @@ pub spec fn is_right_at(is_masked: Bool, area: Rect, defects: Defects, x: Int, y
   not (is_masked and covers(defects.protected, x, y))
 }
 
+pub spec fn is_hopeless(area: Rect, defects: Defects, limit: Int) -> Bool {
+  every rects: List<Rect> { not keeps_rules(rects, area, defects, limit) }
+}
+
 // Returns at most `limit` rectangles within `area` that mask its bad pixels and none of its
 // protected good ones, or none if that can't be done.
 pub fn choose(area: Rect, defects: Defects, limit: Size) -> List<Rect>? {
   claim if result is some(rects) { keeps_rules(rects, area, defects, limit) }
+  claim if result is none { is_hopeless(area, defects, limit) }
 
   // Sorting keeps the list's order from deciding ties.
   var bad = area.clip(defects.bad).sorted()
@@ -34,6 +39,10 @@ pub fn choose(area: Rect, defects: Defects, limit: Size) -> List<Rect>? {
   prove every x: Int, y: Int {
     covers(obstacles, x, y)
       == (area.has(x, y) and covers(defects.protected, x, y) and not covers(bad, x, y))
+  }
+
+  prove every rects: List<Rect> {
+    if keeps_rules(rects, area, defects, limit) { zones.is_solution(rects, bad, obstacles, limit) }
   }
 
   merged = merge.down_to(merge.join_columns(bad), limit, rect => is_allowed(rect, area, obstacles))
@@ -51,6 +60,7 @@ fn is_allowed(rect: Rect, area: Rect, obstacles: [Rect]) -> Bool {
 fn merge_within_zones(bad: [Rect], obstacles: [Rect], limit: Size) -> List<Rect>? {
   claim if result is some(rects) { zones.is_solution(rects, bad, obstacles, limit) }
   claim if result is some(rects) { is_within_bounds(rects, bad) }
+  claim if result is none { zones.has_no_solution(bad, obstacles, limit) }
 
   found = try zones.find(bad, obstacles, limit)
   pieces = found.flat_map(zone => zone.clip(bad))

@@ -59,6 +59,7 @@ spec fn were_read(
       path == defects_file.path() and defects.are_listed_in(text.lines())
     })
     and defects.are_on(camera)
+    and camera.has_no_overlap()
 }
 
 fn parse_file<T: Owned>(file: cli.File, parse: fn(Str) -> T fails InvalidLine) -> T {

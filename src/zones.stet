@@ -8,21 +8,125 @@ pub spec fn is_solution(zones: [Rect], bad: [Rect], obstacles: [Rect], limit: In
     and every zone in zones { not zone.overlaps_any(obstacles) }
 }
 
+pub spec fn has_no_solution(bad: [Rect], obstacles: [Rect], limit: Int) -> Bool {
+  every zones: List<Rect> { not is_solution(zones, bad, obstacles, limit) }
+}
+
+// `zone` holds every bad pixel that `other` does.
+spec fn can_replace(zone: Rect, other: Rect, bad: [Rect]) -> Bool {
+  every x: Int, y: Int {
+    if covers(bad, x, y) and other.has(x, y) { zone.has(x, y) }
+  }
+}
+
+spec fn is_bad_pixel(rect: Rect, bad: [Rect]) -> Bool {
+  rect.left == rect.right and rect.bottom == rect.top and covers(bad, rect.left, rect.bottom)
+}
+
+spec fn are_separated(seeds: [Rect], bad: [Rect], obstacles: [Rect]) -> Bool {
+  every second, seed in seeds {
+    is_bad_pixel(seed, bad)
+      and every first in 0..second { seeds[first].joined(seed).overlaps_any(obstacles) }
+  }
+}
+
+// Each seed needs a zone of its own.
+proof fn needs_a_zone_each(
+  seeds: [Rect],
+  zones: [Rect],
+  bad: [Rect],
+  obstacles: [Rect],
+  limit: Int,
+) {
+  require are_separated(seeds, bad, obstacles), is_solution(zones, bad, obstacles, limit)
+  claim seeds.size <= limit
+
+  prove every seed in seeds {
+    zone_of(seed, zones) < zones.size and zones[zone_of(seed, zones)].contains(seed)
+  }
+
+  prove every second in 0..seeds.size {
+    every first in 0..second {
+      zone_of(seeds[first], zones) != zone_of(seeds[second], zones)
+    }
+  }
+
+  pigeonhole_in_range(seeds, seed => zone_of(seed, zones), 0, zones.size)
+}
+
+spec fn zone_of(seed: Rect, zones: [Rect]) -> Int {
+  zones.find_where(zone => zone.has(seed.left, seed.bottom)) else zones.size
+}
+
+// If a zone could replace one of a solution's, the others would cover all that it leaves.
+proof fn replaces_none(zone: Rect, rest: [Rect], bad: [Rect], obstacles: [Rect], limit: Int) {
+  require every x: Int, y: Int {
+    covers(rest, x, y) == (covers(bad, x, y) and not zone.has(x, y))
+  }
+
+  require has_no_solution(rest, obstacles, limit - 1)
+  claim is_dead_end(zone, bad, obstacles, limit)
+
+  prove every zones: List<Rect> {
+    every at in 0..zones.size {
+      if is_solution(zones, bad, obstacles, limit) { not can_replace(zone, zones[at], bad) }
+    }
+  } by {
+    prove if can_replace(zone, zones[at], bad) {
+      is_solution(zones.without(at), rest, obstacles, limit - 1)
+    }
+  }
+}
+
+spec fn is_dead_end(zone: Rect, bad: [Rect], obstacles: [Rect], limit: Int) -> Bool {
+  every zones: List<Rect> {
+    if is_solution(zones, bad, obstacles, limit) {
+      every other in zones { not can_replace(zone, other, bad) }
+    }
+  }
+}
+
+// Any zone around the seed can be replaced by one of these.
+spec fn are_enough(options: [Rect], seed: Rect, bad: [Rect], obstacles: [Rect]) -> Bool {
+  every other: Rect {
+    if other.contains(seed) and not other.overlaps_any(obstacles) {
+      any option in options { can_replace(option, other, bad) }
+    }
+  }
+}
+
 // Returns at most `limit` zones, or none if there's no such set.
 pub fn find(bad: [Rect], obstacles: [Rect], limit: Size) -> List<Rect>? {
   claim if result is some(found) { is_solution(found, bad, obstacles, limit) }
   claim if result is some(found) { is_within_bounds(found, bad) }
+  claim if result is none { has_no_solution(bad, obstacles, limit) }
 
   whole = bounds(bad) else return []
   seeds = separated_pixels(bad, obstacles, limit + 1)
+  prove every zones: List<Rect> {
+    if is_solution(zones, bad, obstacles, limit) { seeds.size <= limit }
+  } by {
+    needs_a_zone_each(seeds, zones, bad, obstacles, limit)
+  }
+
   if seeds.size > limit { return none }
 
   // Some zone has to hold each seed, so it's enough to try the zones around any one of them.
   options = seeds.map(seed => useful_zones(seed, whole, bad, obstacles))
   fewest = options.min_by(zones => zones.size) else panic("the first bad pixel is always a seed")
-  for zone in fewest {
+  prove any seed in seeds { are_enough(fewest, seed, bad, obstacles) }
+  for index, zone in fewest {
+    invariant every tried in fewest[..index] { is_dead_end(tried, bad, obstacles, limit) }
+
     rest = bad.flat_map(rect => rect.without([zone]))
+    prove every x: Int, y: Int {
+      covers(rest, x, y) == (covers(bad, x, y) and not zone.has(x, y))
+    }
+
+    prove whole.contains(zone) and not zone.overlaps_any(obstacles)
+    prove every rect in rest { whole.contains(rect) }
     if find(rest, obstacles, limit - 1) is some(others) { return others + [zone] }
+    proof replaces_none(zone, rest, bad, obstacles, limit)
   }
 
   none
@@ -31,13 +135,18 @@ pub fn find(bad: [Rect], obstacles: [Rect], limit: Size) -> List<Rect>? {
 // Picks up to `enough` bad pixels of which no two can share a zone. It may overlook some.
 fn separated_pixels(bad: [Rect], obstacles: [Rect], enough: Int) -> List<Rect> {
   claim if enough > 0 and not bad.is_empty() { not result.is_empty() }
+  claim are_separated(result, bad, obstacles)
 
   var picked = List<Rect>()
   for rect in bad {
+    invariant are_separated(picked, bad, obstacles)
+
     for corner in [
       Rect { ..rect, right: rect.left, top: rect.bottom },
       Rect { ..rect, left: rect.right, bottom: rect.top },
     ] {
+      invariant are_separated(picked, bad, obstacles)
+
       if picked.all(other => other.joined(corner).overlaps_any(obstacles)) { picked.push(corner) }
       if picked.size == enough { return picked }
     }
@@ -48,25 +157,93 @@ fn separated_pixels(bad: [Rect], obstacles: [Rect], enough: Int) -> List<Rect> {
 
 // Returns the zones around the seed, apart from those whose bad pixels another of them also holds.
 fn useful_zones(seed: Rect, whole: Rect, bad: [Rect], obstacles: [Rect]) -> List<Rect> {
-  claim every zone in result { not zone.overlaps_any(obstacles) }
-  claim is_within_bounds(result, bad)
+  proved require is_bad_pixel(seed, bad) and every rect in bad { whole.contains(rect) }
+  claim are_enough(result, seed, bad, obstacles)
+  claim every zone in result { whole.contains(zone) and not zone.overlaps_any(obstacles) }
+
+  largest = largest_zones(seed, whole, obstacles)
+  prove are_enough(largest, seed, bad, obstacles) by {
+    prove every other: Rect {
+      if other.contains(seed) and not other.overlaps_any(obstacles) {
+        whole.intersection(other) is some(part)
+          and part.contains(seed)
+          and not part.overlaps_any(obstacles)
+          and part.is_inside_any(largest)
+      }
+    }
+  }
+
+  trimmed = trimmed_to(largest, bad)
+  prove are_enough(trimmed, seed, bad, obstacles)
+  outermost(trimmed)
+}
+
+// Shrinks each zone to the bounds of its bad pixels, and drops it if it has none.
+fn trimmed_to(zones: [Rect], bad: [Rect]) -> List<Rect> {
+  claim every trimmed in result { trimmed.is_inside_any(zones) }
+  claim every zone in zones {
+    if zone.overlaps_any(bad) {
+      any trimmed in result { can_replace(trimmed, zone, bad) }
+    }
+  }
+
+  zones.filter_map(zone => bounds(zone.clip(bad)))
+}
+
+// Returns the largest parts of `whole` that hold the seed and touch no obstacle.
+fn largest_zones(seed: Rect, whole: Rect, obstacles: [Rect]) -> List<Rect> {
+  claim every zone in result { whole.contains(zone) and not zone.overlaps_any(obstacles) }
+  claim every other: Rect {
+    if whole.contains(other) and other.contains(seed) and not other.overlaps_any(obstacles) {
+      other.is_inside_any(result)
+    }
+  }
 
   var zones: List<Rect> = [whole]
   for index, obstacle in obstacles {
     invariant every zone in zones {
-      every passed in obstacles[..index] { not zone.overlaps(passed) }
+      whole.contains(zone) and every passed in obstacles[..index] { not zone.overlaps(passed) }
     }
 
-    if not obstacle.overlaps_any(zones) { continue }
-    clear = zones.flat_map(zone => largest_parts_clear_of(zone, obstacle))
-    zones = outermost(clear.filter(zone => zone.contains(seed)))
+    invariant every other: Rect {
+      if whole.contains(other) and other.contains(seed) and not other.overlaps_any(obstacles) {
+        other.is_inside_any(zones)
+      }
+    }
+
+    if obstacle.overlaps_any(zones) { zones = cut_back(zones, obstacle, seed) }
   }
 
-  outermost(zones.filter_map(zone => bounds(zone.clip(bad))))
+  zones
+}
+
+// Returns the largest parts of these zones that hold the seed and don't touch the obstacle.
+fn cut_back(zones: [Rect], obstacle: Rect, seed: Rect) -> List<Rect> {
+  claim every part in result { part.is_inside_any(zones) and not part.overlaps(obstacle) }
+  claim every other: Rect {
+    if other.is_inside_any(zones) and other.contains(seed) and not other.overlaps(obstacle) {
+      other.is_inside_any(result)
+    }
+  }
+
+  clear = zones.flat_map(zone => largest_parts_clear_of(zone, obstacle))
+  prove every other: Rect {
+    if other.is_inside_any(zones) and not other.overlaps(obstacle) { other.is_inside_any(clear) }
+  }
+
+  around = clear.filter(zone => zone.contains(seed))
+  prove every other: Rect {
+    if other.is_inside_any(clear) and other.contains(seed) { other.is_inside_any(around) }
+  }
+
+  outermost(around)
 }
 
 fn largest_parts_clear_of(zone: Rect, obstacle: Rect) -> List<Rect> {
   claim every part in result { zone.contains(part) and not part.overlaps(obstacle) }
+  claim every other: Rect {
+    if zone.contains(other) and not other.overlaps(obstacle) { other.is_inside_any(result) }
+  }
 
   if zone.overlaps(obstacle) {
     zone.beside(obstacle) + zone.below_and_above(obstacle)
@@ -78,6 +255,7 @@ fn largest_parts_clear_of(zone: Rect, obstacle: Rect) -> List<Rect> {
 // Drops each rectangle that's inside another, and puts the largest first.
 fn outermost(rects: [Rect]) -> List<Rect> {
   claim every rect in result { rects.has(rect) }
+  claim every rect in rects { rect.is_inside_any(result) }
 
   var kept = List<Rect>()
   for rect in rects.sorted_by(each => -each.pixel_count()) {
