@@ -25,6 +25,7 @@ pub spec fn is_hopeless(area: Rect, defects: Defects, limit: Int) -> Bool {
 // Returns at most `limit` rectangles within `area` that mask its bad pixels and none of its
 // protected good ones, or none if that can't be done.
 pub fn choose(area: Rect, defects: Defects, limit: Size) -> List<Rect>? {
+  require limit <= merge.half_batch
   claim if result is some(rects) { keeps_rules(rects, area, defects, limit) }
   claim if result is none { is_hopeless(area, defects, limit) }
 
@@ -58,12 +59,14 @@ fn is_allowed(rect: Rect, area: Rect, obstacles: [Rect]) -> Bool {
 // Cheap joins can lead to a dead end among obstacles. Joins within a zone can't, since while there
 // are more rectangles than zones, two of them share one.
 fn merge_within_zones(bad: [Rect], obstacles: [Rect], limit: Size) -> List<Rect>? {
+  require limit <= merge.half_batch  // With more zones than that, merging a half could get stuck.
   claim if result is some(rects) { zones.is_solution(rects, bad, obstacles, limit) }
   claim if result is some(rects) { is_within_bounds(rects, bad) }
   claim if result is none { zones.has_no_solution(bad, obstacles, limit) }
 
   found = try zones.find(bad, obstacles, limit)
   pieces = found.flat_map(zone => zone.clip(bad))
+  prove merge.are_in_zones(pieces, limit, rect => found.any(zone => zone.contains(rect)))
   merge.down_to(pieces, limit, rect => found.any(zone => zone.contains(rect)))
     else panic("two pieces in one zone can always be joined")
 }

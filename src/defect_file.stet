@@ -24,6 +24,7 @@ spec fn holds_table(file: [u8], start: Int, amplifier: Amplifier, rects: [Rect])
 }
 
 fn add_slot(edit file: List<u8>, amplifier: Amplifier, rect: Rect) {
+  require amplifier.area.contains(rect)
   claim file.size == old file.size + slot_bytes and (old file).is_prefix_of(file)
   claim stands_for(edges_at(file, old file.size), amplifier, rect)
 
@@ -35,6 +36,7 @@ fn add_slot(edit file: List<u8>, amplifier: Amplifier, rect: Rect) {
 }
 
 fn add_table(edit file: List<u8>, amplifier: Amplifier, rects: Table) {
+  require every rect in rects { amplifier.area.contains(rect) }
   claim file.size == old file.size + 1 + slots_per_amplifier * slot_bytes
   claim (old file).is_prefix_of(file) and holds_table(file, old file.size, amplifier, rects)
 
@@ -58,6 +60,10 @@ fn add_table(edit file: List<u8>, amplifier: Amplifier, rects: Table) {
 
 pub fn encode(camera: Camera, tables: [Table]) -> List<u8> {
   require tables.size == camera.amplifiers.size
+  require every index, rects in tables {
+    every rect in rects { camera.amplifiers[index].area.contains(rect) }
+  }
+
   claim is_loadable(camera, result)
   claim every index, amplifier in camera.amplifiers {
     every x: Int, y: Int {

@@ -4,6 +4,9 @@ import ./geometry { Rect, covers, covers_all }
 // Comparing every pair is quadratic, so a longer list than this is first merged in halves.
 const batch_size = 64
 
+// Each half is merged down to this many.
+pub const half_batch = batch_size / 2
+
 // Two rectangles, by their positions, and the number of pixels that joining them would add.
 data Pair { cost: Int, first: Size, second: Size }
 
@@ -16,10 +19,113 @@ spec fn Batch.covers(self, x: Int, y: Int) -> Bool {
   any entry in @rects { entry is some(rect) and rect.has(x, y) }
 }
 
+spec fn Batch.has_pair(self, first: Int, second: Int) -> Bool {
+  any pair in @pairs.items() { pair.first == first and pair.second == second }
+}
+
+spec fn Batch.pairs_are_valid(self) -> Bool {
+  every pair in @pairs.items() { pair.first < pair.second < @rects.size }
+}
+
+// Each allowed join is still on offer.
+spec fn Batch.offers_all(self, is_allowed: fn(Rect) -> Bool) -> Bool {
+  every second, later in @rects {
+    every first in 0..second {
+      if @rects[first] is some(one) and later is some(other) and is_allowed(one.joined(other)) {
+        @has_pair(first, second)
+      }
+    }
+  }
+}
+
+// A rectangle is allowed just if it's inside one of at most `limit` zones, and all of these are.
+pub spec fn are_in_zones(rects: [Rect], limit: Int, is_allowed: fn(Rect) -> Bool) -> Bool {
+  rects.all(rect => is_allowed(rect)) and any zones: List<Rect> {
+    zones.size <= limit and every rect: Rect { is_allowed(rect) == rect.is_inside_any(zones) }
+  }
+}
+
+spec fn zone_of(rect: Rect, zones: [Rect]) -> Int {
+  zones.find_where(zone => zone.contains(rect)) else zones.size
+}
+
+spec fn are_stuck(rects: [Rect], is_allowed: fn(Rect) -> Bool) -> Bool {
+  every second, other in rects {
+    every first in 0..second { not is_allowed(rects[first].joined(other)) }
+  }
+}
+
+proof fn stuck_without_gaps(entries: [Rect?], is_allowed: fn(Rect) -> Bool) {
+  require every second, later in entries {
+    every first in 0..second {
+      if entries[first] is some(one) and later is some(other) { not is_allowed(one.joined(other)) }
+    }
+  }
+
+  claim are_stuck(entries.filter_map(entry => entry), is_allowed)
+
+  if entries.last() is some(last) {
+    earlier = entries[..entries.size - 1]
+    stuck_without_gaps(earlier, is_allowed)
+    kept = earlier.filter_map(entry => entry)
+    if last is some(other) {
+      prove entries.filter_map(entry => entry) == kept + [other]
+      prove every one in kept { not is_allowed(one.joined(other)) }
+    } else {
+      prove entries.filter_map(entry => entry) == kept
+    }
+  }
+}
+
+// If no two can be joined, then each is in a zone of its own.
+proof fn fit_when_stuck(rects: [Rect], limit: Int, is_allowed: fn(Rect) -> Bool) {
+  require are_in_zones(rects, limit, is_allowed)
+  require are_stuck(rects, is_allowed)
+  claim rects.size <= limit
+
+  prove every zones: List<Rect> {
+    if every rect: Rect { is_allowed(rect) == rect.is_inside_any(zones) } {
+      rects.size <= zones.size
+    }
+  } by {
+    prove every rect in rects {
+      zone_of(rect, zones) < zones.size and zones[zone_of(rect, zones)].contains(rect)
+    }
+
+    prove every second in 0..rects.size {
+      every first in 0..second {
+        zone_of(rects[first], zones) != zone_of(rects[second], zones)
+      }
+    }
+
+    pigeonhole_in_range(rects, rect => zone_of(rect, zones), 0, zones.size)
+  }
+}
+
 fn Batch.add(edit self, rect: Rect) {
   claim @rects == old @rects + [some(rect)]
+  claim if (old self).pairs_are_valid() { @pairs_are_valid() }
+  claim every first: Size, second: Size {
+    if (old self).has_pair(first, second) { @has_pair(first, second) }
+  }
+
+  claim every first, entry in old @rects {
+    if entry is not none { @has_pair(first, old @rects.size) }
+  }
 
   for first, entry in @rects {
+    invariant if (old self).pairs_are_valid() {
+      every pair in @pairs.items() { pair.first < pair.second <= @rects.size }
+    }
+
+    invariant every one: Size, other: Size {
+      if (old self).has_pair(one, other) { @has_pair(one, other) }
+    }
+
+    invariant every done in 0..first {
+      if @rects[done] is not none { @has_pair(done, @rects.size) }
+    }
+
     other = entry else continue
     @pairs.push(
       Pair { cost: other.joining_cost(rect), first, second: @rects.size },
@@ -31,6 +137,7 @@ fn Batch.add(edit self, rect: Rect) {
 }
 
 fn merge_batch(rects: [Rect], limit: Size, is_allowed: fn(Rect) -> Bool) -> List<Rect>? {
+  claim if are_in_zones(rects, limit, is_allowed) { result is not none }
   claim if result is some(merged) { merged.size <= limit and covers_all(merged, rects) }
   claim if result is some(merged) and rects.all(rect => is_allowed(rect)) {
     merged.all(rect => is_allowed(rect))
@@ -39,6 +146,8 @@ fn merge_batch(rects: [Rect], limit: Size, is_allowed: fn(Rect) -> Bool) -> List
   var batch = Batch {}, count = rects.size
   for index, rect in rects {
     invariant batch.rects.size == index and every at in 0..index { batch.rects[at] == rects[at] }
+    invariant batch.rects.count(entry => entry is not none) == index
+    invariant batch.pairs_are_valid() and batch.offers_all(is_allowed)
 
     batch.add(rect)
   }
@@ -54,6 +163,10 @@ fn merge_batch(rects: [Rect], limit: Size, is_allowed: fn(Rect) -> Bool) -> List
       }
     }
 
+    invariant batch.rects.count(entry => entry is not none) == count
+    invariant batch.pairs_are_valid()
+    invariant batch.offers_all(is_allowed)
+
     if count <= limit and pair.cost > 0 { break }
     first = batch.rects[pair.first] else continue
     second = batch.rects[pair.second] else continue
@@ -67,12 +180,19 @@ fn merge_batch(rects: [Rect], limit: Size, is_allowed: fn(Rect) -> Bool) -> List
   }
 
   merged = batch.rects.filter_map(entry => entry)
+  prove merged.size == count
+  prove if are_in_zones(rects, limit, is_allowed) and count > limit { false } by {
+    stuck_without_gaps(batch.rects, is_allowed)
+    fit_when_stuck(merged, limit, is_allowed)
+  }
+
   if merged.size <= limit { merged } else { none }
 }
 
 // Returns at most `limit` rectangles that contain all of these, making only those that are
 // allowed. Returns none if it runs out of allowed pairs first, though another order might not have.
 pub fn down_to(rects: [Rect], limit: Size, is_allowed: fn(Rect) -> Bool) -> List<Rect>? {
+  claim if are_in_zones(rects, min(limit, half_batch), is_allowed) { result is not none }
   claim if result is some(merged) { merged.size <= limit and covers_all(merged, rects) }
   claim if result is some(merged) and rects.all(rect => is_allowed(rect)) {
     merged.all(rect => is_allowed(rect))
@@ -82,8 +202,8 @@ pub fn down_to(rects: [Rect], limit: Size, is_allowed: fn(Rect) -> Bool) -> List
 
   ordered = sorted_along_longer_side(rects)
   middle = ordered.size / 2
-  low = try down_to(ordered[..middle], batch_size / 2, is_allowed)
-  high = try down_to(ordered[middle..], batch_size / 2, is_allowed)
+  low = try down_to(ordered[..middle], half_batch, is_allowed)
+  high = try down_to(ordered[middle..], half_batch, is_allowed)
   merge_batch(low + high, limit, is_allowed)
 }
 
