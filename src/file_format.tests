@@ -28,6 +28,7 @@ test "the old reader masks the pixels that the format says" (
 ) {
   camera = quadrants(corners)
   file = file_with(tables)
+  expect is_accepted(camera, file)
   rows = Mask.load(camera, file).rows(small_sensor)
   claim every y, row in rows {
     every x, is_masked in row { is_masked == masks(camera, file, x, y) }
@@ -42,6 +43,7 @@ test "the old reader refuses the same files as the format" (
 ) {
   camera = quadrants(corners)
   var file = file_with(tables)
+  expect is_accepted(camera, file)
   match each(Damage.all) {
     :cut_short => file.truncate(Sim.below(file.size))
     :extended => file.push(0)
