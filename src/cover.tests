@@ -1,5 +1,6 @@
 import random
 import ./samples { Corners, pixel, pixels, rect, small_sensor }
+import ./slow_model
 
 fn scatter(seed: u64, count: Size, side: Int) -> List<Rect> {
   var rng = random.new(seed)
@@ -17,13 +18,11 @@ test "a cover keeps the rules, whatever the list's order" (
 
   found = choose(area.rect(), defects, 4)
   expect choose(area.rect(), Defects { ..defects, bad: defects.bad.reversed() }, 4) == found
+  expect (found is not none) == slow_model.can_fit(area.rect(), defects, 4)
   if found is some(rects) {
     masked = pixels(rects)
     expect rects.size <= 4 and pixels([area.rect()]).has_all(masked)
     expect masked.has_all(bad) and not masked.has_any(forbidden)
-  } else {
-    expect zones.find(bad.map(((x, y)) => pixel(x, y)), forbidden.map(((x, y)) => pixel(x, y)), 4)
-      is none
   }
 }
 

@@ -3,7 +3,8 @@ import random
 import ./audit
 import ./camera { Corner }
 import ./legacy { Legacy, Mask }
-import ./samples { Corners, pixel, pixels, quadrants, small_sensor }
+import ./samples { Corners, one_amplifier, pixel, pixels, quadrants, rect, small_sensor }
+import ./slow_model
 import ./tally { Tally }
 
 fn masked_pixels(mask: Mask) -> Set<(Int, Int)> {
@@ -38,16 +39,21 @@ fn Night.defects(self) -> Defects {
   }
 }
 
-test "the new writer's file keeps the rules, and its count is exact" (
-  corners: [Corner; 4],
-  night: Night,
-) {
-  camera = quadrants(corners)
-  defects = night.defects()
+// Names the amplifiers on which no 8 rectangles would do.
+fn crowded_names(camera: Camera, defects: Defects) -> List<Text> {
+  camera.amplifiers
+    .filter(amplifier => not slow_model.can_fit(amplifier.area, defects, 8))
+    .map(amplifier => amplifier.name)
+}
 
-  // cover.tests and zones.tests check that a refusal is deserved.
-  file = make_file(camera, defects) catch TooFewSlots(_) { return }
+// Expects a refusal that names just these amplifiers, or if there are none, a file that's right.
+fn expect_outcome(camera: Camera, defects: Defects, crowded: [Text]) {
+  if not crowded.is_empty() {
+    expect make_file(camera, defects) fails TooFewSlots { amplifiers } and amplifiers == crowded
+    return
+  }
 
+  file = make_file(camera, defects)
   expected = model_tally(camera, defects, file)
   expect expected.missed == 0 and expected.protected_lost == 0
   expect audit.total(audit.verify(camera, defects, file)) == expected
@@ -58,6 +64,62 @@ test "the new writer's file keeps the rules, and its count is exact" (
       expect slot.right < amplifier.area.width() and slot.top < amplifier.area.height()
     }
   }
+}
+
+test "the new writer's file keeps the rules, and its count is exact" (
+  corners: [Corner; 4],
+  night: Night,
+) {
+  camera = quadrants(corners)
+  defects = night.defects()
+  expect_outcome(camera, defects, crowded_names(camera, defects))
+}
+
+// Bad and protected pixels are mixed so closely that the largest amplifier needs about 8 slots.
+fn crowded_night(seed: u64) -> Defects {
+  var rng = random.new(seed), cells = List.filled_by(144, i => pixel(i % 12, i / 12))
+  rng.shuffle(edit cells)
+  Defects { bad: copy cells[..50], protected: copy cells[45..65 + rng.below(25)] }
+}
+
+test "a crowded list is refused just when no 8 rectangles would do" (
+  corners: [Corner; 4],
+  seed: u64,
+) {
+  camera = quadrants(corners)
+  defects = crowded_night(seed)
+  expect_outcome(camera, defects, crowded_names(camera, defects))
+}
+
+// Each pixel becomes a block of 3 by 3, which doesn't change how many slots are needed.
+fn enlarged(area: Rect) -> Rect {
+  rect(3 * area.left, 3 * area.right + 2, 3 * area.bottom, 3 * area.top + 2)
+}
+
+test "a long list that needs all 8 slots is written, and one that needs 9 is refused" {
+  area = rect(0, 7, 0, 8)
+  camera = one_amplifier(enlarged(area))
+  var written = 0, refused = 0
+  for seed in 0..60 {
+    small = crowded_night(u64(seed))
+    if slow_model.can_fit(area, small, 7) or not slow_model.can_fit(area, small, 9) { continue }
+
+    // Listing these by the pixel makes the list too long to merge in one batch.
+    defects = Defects {
+      bad: pixels(area.clip(small.bad).map(enlarged)).map(((x, y)) => pixel(x, y)),
+      protected: small.protected.map(enlarged),
+    }
+
+    if slow_model.can_fit(area, small, 8) {
+      expect audit.verify(camera, defects, make_file(camera, defects))[0].slots.size == 8
+      written += 1
+    } else {
+      expect make_file(camera, defects) fails TooFewSlots { .. }
+      refused += 1
+    }
+  }
+
+  expect (written, refused) == (16, 4)
 }
 
 test "with nothing protected, the defects always fit" (corners: [Corner; 4], night: Night) {
