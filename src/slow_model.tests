@@ -52,3 +52,43 @@ fn is_clear(left: Int, right: Int, y: Int, allowed: Set<(Int, Int)>) -> Bool {
 
   true
 }
+
+// Counts the pixels that are in any of the rectangles, a column at a time.
+pub fn masked_count(rects: [Rect]) -> Int {
+  var count = 0
+  for x in 0..=(rects.map(area => area.right).max() else 0) {
+    var next_row = 0
+    for area in rects.filter(area => area.left <= x <= area.right).sorted_by(area => area.bottom) {
+      count += max(area.top + 1 - max(area.bottom, next_row), 0)
+      next_row = max(next_row, area.top + 1)
+    }
+  }
+
+  count
+}
+
+fn around(one: Rect, other: Rect) -> Rect {
+  rect(
+    min(one.left, other.left),
+    max(one.right, other.right),
+    min(one.bottom, other.bottom),
+    max(one.top, other.top),
+  )
+}
+
+// Returns the fewest pixels that 8 rectangles can mask, by dealing these single pixels into groups
+// in every way. `groups` holds their bounds so far, and `best` is the count to beat.
+pub fn fewest_masked(bad: [Rect], groups: [Rect] = [], best: Int = Int.max_value()) -> Int {
+  masked = masked_count(groups)
+  if masked >= best { return best }
+  next = bad.first() else return masked
+
+  var fewest = best
+  if groups.size < 8 { fewest = fewest_masked(bad[1..], groups + [next], fewest) }
+  for index, group in groups {
+    grown = groups[..index] + [around(group, next)] + groups[index + 1..]
+    fewest = fewest_masked(bad[1..], grown, fewest)
+  }
+
+  fewest
+}
