@@ -3,6 +3,11 @@ import server/scenarios {
   CommandResult, check_all_or_nothing, check_concurrent, read_file, read_file_bytes, run_command,
   write_file,
 }
+import ./camera { Corner }
+import ./geometry { Rect }
+import ./legacy { Mask }
+import ./samples { Night, masked_pixels, pixels, quadrants, rect, small_sensor }
+import ./slow_model
 
 const two_amplifiers = """
   amplifier A 0-49 0-49 lower-left
@@ -131,5 +136,99 @@ test "compare still shows the old writer's file when the new one refuses" with s
 
       """
     expect run_command("compare camera list") == CommandResult { ..failure(1, too_crowded), stdout }
+  })
+}
+
+fn spans(area: Rect) -> Text { "{area.left}-{area.right} {area.bottom}-{area.top}" }
+
+fn write_inputs(camera: Camera, defects: Defects) {
+  amplifiers =
+    camera.amplifiers.map(each => "amplifier {each.name} {spans(each.area)} {each.corner.word}")
+  bad = defects.bad.map(area => "bad {spans(area)}")
+  protected = defects.protected.map(area => "protect {spans(area)}")
+  write_file("camera", amplifiers.join("\n"))
+  write_file("list", (protected + bad).join("\n"))
+}
+
+// Returns each line with single spaces between its cells.
+fn printed_rows(stdout: Str) -> List<Text> {
+  stdout.lines().map(line => line.words().list().join(" "))
+}
+
+// Counts the missed, sacrificed and protected pixels in this area.
+fn pixel_counts(mask: Mask, area: Rect, defects: Defects) -> (Int, Int, Int) {
+  masked = masked_pixels(mask).intersection(pixels([area]))
+  bad = pixels(defects.bad).intersection(pixels([area]))
+  sacrificed = masked.difference(bad)
+  (
+    bad.difference(masked).size,
+    sacrificed.size,
+    sacrificed.intersection(pixels(defects.protected)).size,
+  )
+}
+
+fn printed_area(x: Str, y: Str) -> Rect {
+  edges = [x, y].flat_map(span => {
+    (low, high) = span.cut('-')
+    [low, high else low].map(number => number.to_int() else panic("a span is numbers"))
+  })
+
+  rect(edges[0], edges[1], edges[2], edges[3])
+}
+
+fn expect_write_report(stdout: Str, camera: Camera, mask: Mask, defects: Defects) {
+  rows = printed_rows(stdout)
+  var listed = List<Rect>()
+  for row in rows[1..rows.size - camera.amplifiers.size - 3] {
+    [_, x, y, _, _, good] = row.words().list() else panic("a rectangle's row has six cells")
+    listed.push(printed_area(x, y))
+    expect good == "{pixel_counts(mask, printed_area(x, y), defects).1}"
+  }
+
+  expect pixels(listed) == masked_pixels(mask)
+  for index, amplifier in camera.amplifiers {
+    sacrificed = pixel_counts(mask, amplifier.area, defects).1
+    expect rows.has("{amplifier.name} {mask.slots(index).size} {sacrificed}")
+  }
+
+  expect rows.last() == "total {listed.size} {pixel_counts(mask, small_sensor, defects).1}"
+}
+
+fn expect_comparison(stdout: Str, name: Str, camera: Camera, mask: Mask, defects: Defects) {
+  rows = printed_rows(stdout)
+  var slots = 0
+  for index, amplifier in camera.amplifiers {
+    (missed, sacrificed, protected) = pixel_counts(mask, amplifier.area, defects)
+    slots += mask.slots(index).size
+    expect rows.has(
+      "{amplifier.name} {name} {mask.slots(index).size} {missed} {sacrificed} {protected}"
+    )
+  }
+
+  (missed, sacrificed, protected) = pixel_counts(mask, small_sensor, defects)
+  expect rows.has("total {name} {slots} {missed} {sacrificed} {protected}")
+}
+
+test "what's printed is what the old reader finds in the files" (corners: [Corner; 4], night: Night)
+    with scenarios {
+  camera = quadrants(corners)
+  defects = night.defects()
+  with_tool(() => {
+    write_inputs(camera, defects)
+    written = run_command("write camera list -o out")
+    compared = run_command("compare camera list")
+    old_mask = Mask.load(camera, Legacy.write(camera, defects.bad))
+    expect_comparison(compared.stdout, "old", camera, old_mask, defects)
+    if camera.amplifiers.any(each => not slow_model.can_fit(each.area, defects, 8)) {
+      expect written.exit_code == 1 and compared.exit_code == 1
+      expect read_file("out") == "last night's"
+      return
+    }
+
+    expect written.exit_code == 0 and compared.exit_code == 0
+    mask = Mask.load(camera, read_file_bytes("out") else panic("write saved nothing"))
+    expect pixel_counts(mask, small_sensor, defects) is (0, _, 0)
+    expect_write_report(written.stdout, camera, mask, defects)
+    expect_comparison(compared.stdout, "new", camera, mask, defects)
   })
 }

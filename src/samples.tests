@@ -1,6 +1,9 @@
 // Shapes and cameras that several modules' tests use.
+import random
 import ./camera { Amplifier, Camera, Corner }
+import ./defects { Defects }
 import ./geometry { Coordinate, Rect }
+import ./legacy { Mask }
 
 pub fn rect(left: Coordinate, right: Coordinate, bottom: Coordinate, top: Coordinate) -> Rect {
   Rect { left, right, bottom, top }
@@ -43,5 +46,29 @@ pub fn quadrants(corners: [Corner; 4]) -> Camera {
       Amplifier { name: "C", area: rect(0, 7, 9, 11), corner: corners[2] },
       Amplifier { name: "D", area: rect(8, 11, 9, 11), corner: corners[3] },
     ],
+  }
+}
+
+// The pixels of the small sensor that the old reader masks.
+pub fn masked_pixels(mask: Mask) -> Set<(Int, Int)> {
+  var masked = Set<(Int, Int)>()
+  for y, row in mask.rows(small_sensor) {
+    for x, is_masked in row {
+      if is_masked { masked.add((x, y)) }
+    }
+  }
+
+  masked
+}
+
+// One night's defects on the small sensor.
+pub data Night { seed: u64, blemish: Corners, protected: Corners }
+
+pub fn Night.defects(self) -> Defects {
+  var rng = random.new(@seed)
+  hot = List.filled_by(rng.below(60), _ => pixel(rng.below(12), rng.below(12)))
+  Defects {
+    bad: hot + [@blemish.rect()],
+    protected: [@protected.rect(), pixel(rng.below(12), rng.below(12))],
   }
 }

@@ -3,20 +3,9 @@ import random
 import ./audit
 import ./camera { Corner }
 import ./legacy { Legacy, Mask }
-import ./samples { Corners, one_amplifier, pixel, pixels, quadrants, rect, small_sensor }
+import ./samples { Night, masked_pixels, one_amplifier, pixel, pixels, quadrants, rect }
 import ./slow_model
 import ./tally { Tally }
-
-fn masked_pixels(mask: Mask) -> Set<(Int, Int)> {
-  var masked = Set<(Int, Int)>()
-  for y, row in mask.rows(small_sensor) {
-    for x, is_masked in row {
-      if is_masked { masked.add((x, y)) }
-    }
-  }
-
-  masked
-}
 
 fn model_tally(camera: Camera, defects: Defects, file: [u8]) -> Tally {
   masked = masked_pixels(Mask.load(camera, file))
@@ -25,17 +14,6 @@ fn model_tally(camera: Camera, defects: Defects, file: [u8]) -> Tally {
     missed: pixels(defects.bad).difference(masked).size,
     sacrificed: sacrificed.size,
     protected_lost: sacrificed.intersection(pixels(defects.protected)).size,
-  }
-}
-
-data Night { seed: u64, blemish: Corners, protected: Corners }
-
-fn Night.defects(self) -> Defects {
-  var rng = random.new(@seed)
-  hot = List.filled_by(rng.below(60), _ => pixel(rng.below(12), rng.below(12)))
-  Defects {
-    bad: hot + [@blemish.rect()],
-    protected: [@protected.rect(), pixel(rng.below(12), rng.below(12))],
   }
 }
 
