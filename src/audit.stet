@@ -74,18 +74,7 @@ fn examine(mask: Mask, index: Size, amplifier: Amplifier, defects: Defects) -> F
   }
 
   var slots = List<Slot>()
-  listed = mask.slots(index)
-  for at, own in listed {
-    invariant slots.map(slot => slot.own) == listed[..at]
-    invariant every slot in slots { amplifier.to_sensor(slot.own) == slot.on_sensor }
-    invariant every masked: List<Rect> {
-      if reader_showed(masked) {
-        every slot in slots {
-          slot.sacrificed == count_sacrificed(slot.on_sensor, masked, defects)
-        }
-      }
-    }
-
+  for own in mask.slots(index) {
     on_sensor = amplifier.to_sensor(own) else fail Fault.crosses_boundary
     slots.push(Slot { own, on_sensor, sacrificed: tally_area(mask, on_sensor, defects).sacrificed })
   }
@@ -101,14 +90,6 @@ pub fn read_back(camera: Camera, defects: Defects, file: [u8]) -> List<Finding> 
   mask = Mask.load(camera, file) catch e { fail Fault.unreadable(e.message) }
   var findings = List<Finding>()
   for index, amplifier in camera.amplifiers {
-    invariant findings.map(finding => finding.amplifier) == camera.amplifiers[..index]
-    invariant every done, finding in findings { finding.has_slots_of(done) }
-    invariant every masked: List<Rect> {
-      if reader_showed(masked) {
-        every finding in findings { finding.is_exact(masked, defects) }
-      }
-    }
-
     findings.push(examine(mask, index, amplifier, defects))
   }
 

@@ -42,6 +42,7 @@ pub fn choose(area: Rect, defects: Defects, limit: Size) -> List<Rect>? {
       == (area.has(x, y) and covers(defects.protected, x, y) and not covers(bad, x, y))
   }
 
+  // So if there are no zones, then no rectangles keep the rules.
   prove every rects: List<Rect> {
     if keeps_rules(rects, area, defects, limit) { zones.is_solution(rects, bad, obstacles, limit) }
   }

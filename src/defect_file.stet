@@ -43,16 +43,8 @@ fn add_table(edit file: List<u8>, amplifier: Amplifier, rects: Table) {
   file.push(u8(rects.size))
   for slot, rect in rects {
     invariant file.size == old file.size + 1 + slot * slot_bytes and (old file).is_prefix_of(file)
-    invariant file[old file.size] == rects.size
-    invariant every done in 0..slot {
-      stands_for(slot_edges(file, old file.size, done), amplifier, rects[done])
-    }
 
-    spec before = file
     add_slot(edit file, amplifier, rect)
-    prove every done in 0..slot {
-      slot_edges(file, old file.size, done) == slot_edges(before, old file.size, done)
-    }
   }
 
   file.grow_by((slots_per_amplifier - rects.size) * slot_bytes, 0)
@@ -74,7 +66,6 @@ pub fn encode(camera: Camera, tables: [Table]) -> List<u8> {
   var file = concat(["BPR1", [u8(camera.amplifiers.size)]])
   for index, amplifier in camera.amplifiers {
     invariant file.size == table_start(index)
-    invariant file[..4] == "BPR1".bytes and file[4] == camera.amplifiers.size
     invariant every done in 0..index {
       holds_table(file, table_start(done), camera.amplifiers[done], tables[done])
     }

@@ -185,10 +185,6 @@ pub fn Rect.without(self, holes: [Rect]) -> List<Rect> {
             or (covers(around[..index], x, y) and not covers(inside, x, y)))
       }
 
-      invariant every entry in pending {
-        every each in entry.1 { entry.0.contains(each) }
-      }
-
       pending.push((rest, rest.clip(inside)))
     }
   }

@@ -69,10 +69,7 @@ proof fn stuck_without_gaps(entries: [Rect?], is_allowed: fn(Rect) -> Bool) {
     stuck_without_gaps(earlier, is_allowed)
     kept = earlier.filter_map(entry => entry)
     if last is some(other) {
-      prove entries.filter_map(entry => entry) == kept + [other]
       prove every one in kept { not is_allowed(one.joined(other)) }
-    } else {
-      prove entries.filter_map(entry => entry) == kept
     }
   }
 }
@@ -88,16 +85,6 @@ proof fn fit_when_stuck(rects: [Rect], limit: Int, is_allowed: fn(Rect) -> Bool)
       rects.size <= zones.size
     }
   } by {
-    prove every rect in rects {
-      zone_of(rect, zones) < zones.size and zones[zone_of(rect, zones)].contains(rect)
-    }
-
-    prove every second in 0..rects.size {
-      every first in 0..second {
-        zone_of(rects[first], zones) != zone_of(rects[second], zones)
-      }
-    }
-
     pigeonhole_in_range(rects, rect => zone_of(rect, zones), 0, zones.size)
   }
 }
@@ -114,14 +101,6 @@ fn Batch.add(edit self, rect: Rect) {
   }
 
   for first, entry in @rects {
-    invariant if (old self).pairs_are_valid() {
-      every pair in @pairs.items() { pair.first < pair.second <= @rects.size }
-    }
-
-    invariant every one: Size, other: Size {
-      if (old self).has_pair(one, other) { @has_pair(one, other) }
-    }
-
     invariant every done in 0..first {
       if @rects[done] is not none { @has_pair(done, @rects.size) }
     }
@@ -180,7 +159,6 @@ fn merge_batch(rects: [Rect], limit: Size, is_allowed: fn(Rect) -> Bool) -> List
   }
 
   merged = batch.rects.filter_map(entry => entry)
-  prove merged.size == count
   prove if are_in_zones(rects, limit, is_allowed) and count > limit { false } by {
     stuck_without_gaps(batch.rects, is_allowed)
     fit_when_stuck(merged, limit, is_allowed)

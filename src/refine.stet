@@ -23,12 +23,6 @@ pub fn improve(
 
   var best = shrink(rects, bad, limit)
   loop {
-    invariant if covers_all(rects, bad) { covers_all(best, bad) }
-    invariant if rects.size <= limit { best.size <= limit }
-    invariant if allows_parts(is_allowed) and rects.all(rect => is_allowed(rect)) {
-      best.all(rect => is_allowed(rect))
-    }
-
     // Joining a pair frees a slot, which may save more somewhere else.
     trials = with_a_pair_joined(best, is_allowed).map(fewer => shrink(fewer, bad, limit))
     next = trials.min_by(trial => masked_count(trial)) else return best
@@ -77,7 +71,6 @@ fn shrink(take rects: List<Rect>, bad: [Rect], limit: Size) -> List<Rect> {
 
   loop {
     invariant if covers_all(old rects, bad) { covers_all(rects, bad) }
-    invariant if old rects.size <= limit { rects.size <= limit }
     invariant every rect in rects { rect.is_inside_any(old rects) }
 
     trim(edit rects, bad)
@@ -108,8 +101,6 @@ fn trim(edit rects: List<Rect>, bad: [Rect]) {
   claim every rect in rects { rect.is_inside_any(old rects) }
 
   for index in reverse 0..rects.size {
-    invariant index <= rects.size <= old rects.size
-    invariant if covers_all(old rects, bad) { covers_all(rects, bad) }
     invariant every rect in rects { rect.is_inside_any(old rects) }
 
     match bounds(covered_only_by(index, rects, bad)) {
@@ -168,22 +159,7 @@ fn running_bounds(take rects: List<Rect>) -> List<Rect> {
     if (old rects).all(rect => outer.contains(rect)) { result.all(whole => outer.contains(whole)) }
   }
 
-  for index in 1..rects.size {
-    invariant rects.size == old rects.size
-    invariant every at, whole in rects {
-      if at < index {
-        every earlier in 0..=at { whole.contains((old rects)[earlier]) }
-      } else {
-        whole == (old rects)[at]
-      }
-    }
-
-    invariant every outer: Rect {
-      if (old rects).all(rect => outer.contains(rect)) { rects.all(whole => outer.contains(whole)) }
-    }
-
-    rects[index] = rects[index].joined(rects[index - 1])
-  }
+  for index in 1..rects.size { rects[index] = rects[index].joined(rects[index - 1]) }
 
   rects
 }

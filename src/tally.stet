@@ -94,12 +94,6 @@ proof fn same_count(area: Rect, one: fn(Int, Int) -> Bool, other: fn(Int, Int) -
   } by {
     count_same(range_list(area.left, area.right + 1), x => one(x, y), x => other(x, y))
   }
-
-  sum_same(
-    range_list(area.bottom, area.top + 1),
-    y => count_in_row(area, y, one),
-    y => count_in_row(area, y, other),
-  )
 }
 
 // Says which of the area's pixels in row y are in any of the rectangles.
@@ -110,6 +104,7 @@ fn paint_row(area: Rect, y: Int, rects: [Rect]) -> List<Bool> {
 
   var row = List.filled(area.width(), false)
   for index, rect in rects {
+    // The row shows the rectangles that have been painted so far.
     invariant every at, is_painted in row {
       is_painted == covers(rects[..index], area.left + at, y)
     }

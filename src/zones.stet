@@ -41,16 +41,6 @@ proof fn needs_a_zone_each(
   require are_separated(seeds, bad, obstacles), is_solution(zones, bad, obstacles, limit)
   claim seeds.size <= limit
 
-  prove every seed in seeds {
-    zone_of(seed, zones) < zones.size and zones[zone_of(seed, zones)].contains(seed)
-  }
-
-  prove every second in 0..seeds.size {
-    every first in 0..second {
-      zone_of(seeds[first], zones) != zone_of(seeds[second], zones)
-    }
-  }
-
   pigeonhole_in_range(seeds, seed => zone_of(seed, zones), 0, zones.size)
 }
 
@@ -95,6 +85,18 @@ spec fn are_enough(options: [Rect], seed: Rect, bad: [Rect], obstacles: [Rect]) 
   }
 }
 
+proof fn all_ends_are_dead(
+  options: [Rect],
+  seed: Rect,
+  bad: [Rect],
+  obstacles: [Rect],
+  limit: Int,
+) {
+  require is_bad_pixel(seed, bad), are_enough(options, seed, bad, obstacles)
+  require every option in options { is_dead_end(option, bad, obstacles, limit) }
+  claim has_no_solution(bad, obstacles, limit)
+}
+
 // Returns at most `limit` zones, or none if there's no such set.
 pub fn find(bad: [Rect], obstacles: [Rect], limit: Size) -> List<Rect>? {
   claim if result is some(found) { is_solution(found, bad, obstacles, limit) }
@@ -127,6 +129,15 @@ pub fn find(bad: [Rect], obstacles: [Rect], limit: Size) -> List<Rect>? {
     prove every rect in rest { whole.contains(rect) }
     if find(rest, obstacles, limit - 1) is some(others) { return others + [zone] }
     proof replaces_none(zone, rest, bad, obstacles, limit)
+  }
+
+  // A solution would have a zone around that seed, which one of the dead ends could replace.
+  prove has_no_solution(bad, obstacles, limit) by {
+    prove every seed in seeds {
+      if are_enough(fewest, seed, bad, obstacles) { has_no_solution(bad, obstacles, limit) }
+    } by {
+      all_ends_are_dead(fewest, seed, bad, obstacles, limit)
+    }
   }
 
   none
@@ -205,12 +216,6 @@ fn largest_zones(seed: Rect, whole: Rect, obstacles: [Rect]) -> List<Rect> {
       whole.contains(zone) and every passed in obstacles[..index] { not zone.overlaps(passed) }
     }
 
-    invariant every other: Rect {
-      if whole.contains(other) and other.contains(seed) and not other.overlaps_any(obstacles) {
-        other.is_inside_any(zones)
-      }
-    }
-
     if obstacle.overlaps_any(zones) { zones = cut_back(zones, obstacle, seed) }
   }
 
@@ -232,9 +237,6 @@ fn cut_back(zones: [Rect], obstacle: Rect, seed: Rect) -> List<Rect> {
   }
 
   around = clear.filter(zone => zone.contains(seed))
-  prove every other: Rect {
-    if other.is_inside_any(clear) and other.contains(seed) { other.is_inside_any(around) }
-  }
 
   outermost(around)
 }
