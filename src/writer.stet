@@ -1,4 +1,6 @@
 // The replacement for the old C writer.
+part proofs/writer
+
 import ./camera { Amplifier, Camera }
 import ./cover
 import ./defect_file { Table, slots_per_amplifier }
@@ -74,54 +76,4 @@ pub fn make_file(camera: Camera, defects: Defects) -> List<u8> {
 
   if not crowded.is_empty() { fail TooFewSlots { amplifiers: crowded } }
   defect_file.encode(camera, tables)
-}
-
-spec fn rect_for(amplifier: Amplifier, edges: Edges) -> Rect {
-  if 0 <= edges.x0 <= edges.x1 <= 65_535 and 0 <= edges.y0 <= edges.y1 <= 65_535 {
-    amplifier.to_sensor(Rect { left: edges.x0, right: edges.x1, bottom: edges.y0, top: edges.y1 })
-      else amplifier.area
-  } else {
-    amplifier.area
-  }
-}
-
-// A slot that stays on its amplifier masks a rectangle of the sensor.
-proof fn slot_is_a_rect(edges: Edges, amplifier: Amplifier) {
-  require 0 <= edges.x0 <= edges.x1 <= 65_535 and 0 <= edges.y0 <= edges.y1 <= 65_535
-  require every x: Int, y: Int {
-    if edges.masks(amplifier, x, y) { amplifier.area.has(x, y) }
-  }
-
-  claim every x: Int, y: Int {
-    edges.masks(amplifier, x, y) == rect_for(amplifier, edges).has(x, y)
-  }
-
-  area = amplifier.area
-  far_x = if amplifier.corner.is_right { area.right - edges.x1 } else { area.left + edges.x1 }
-  far_y = if amplifier.corner.is_upper { area.top - edges.y1 } else { area.bottom + edges.y1 }
-  prove edges.masks(amplifier, far_x, far_y)
-}
-
-// The slots that a fit file has for an amplifier are rectangles that keep its rules.
-proof fn fit_file_has_a_cover(file: [u8], camera: Camera, defects: Defects, index: Size) {
-  require index < camera.amplifiers.size, camera.has_no_overlap(), is_fit(file, camera, defects)
-  claim not cover.is_hopeless(camera.amplifiers[index].area, defects, slots_per_amplifier)
-
-  amplifier = camera.amplifiers[index]
-  start = table_start(index)
-  rects = range_list(0, used_slots(file, start))
-    .map(slot => rect_for(amplifier, slot_edges(file, start, slot)))
-  prove every slot, rect in rects {
-    every x: Int, y: Int {
-      slot_edges(file, start, slot).masks(amplifier, x, y) == rect.has(x, y)
-    }
-  } by {
-    slot_is_a_rect(slot_edges(file, start, slot), amplifier)
-  }
-
-  prove every x: Int, y: Int {
-    covers(rects, x, y) == table_masks(file, index, amplifier, x, y)
-  }
-
-  prove cover.keeps_rules(rects, amplifier.area, defects, slots_per_amplifier)
 }
