@@ -47,24 +47,36 @@ The defect list has lines `bad X Y` and `protect X Y`. A bad pixel is masked eve
 ## How far to trust it
 
 **Proved**
-- Given an amplifier's mask and the parsed defect list, the counts of missed, sacrificed and
-  protected pixels are exact. The total sacrificed is the sum of the amplifiers' counts, and no two
-  amplifiers overlap.
-- Converting a rectangle to an amplifier's own coordinates keeps the same pixels, and stays inside
-  that amplifier.
-- Nothing is saved unless those same bytes passed the check below, and `compare` never saves.
+- If the inputs are accepted, no line of them is dropped or misread, and nothing is added. No two
+  amplifiers overlap, and every bad pixel is on one.
+- `write` saves only to `--out`, and only a file that's right for the camera and the list that you
+  named. It masks every bad pixel, crosses no amplifier's boundary, and masks no good pixel in a
+  protected area. `compare` never saves.
+- The writer says that defects don't fit only if no file at all could keep those three rules.
+  Otherwise it makes one, and doesn't give up with a panic.
+- The `sacrificed` column that `write` prints is exact, for each whole amplifier and in total. It
+  counts what the old reader masked when it loaded the bytes that were saved. The counts behind
+  `good pixels` and `compare` are exact too, for the file, camera and list that they're given.
 
-**Checked on every run,** pixel by pixel, through the old reader. If a bug broke one of these, the
-program would panic and save nothing.
-- Every listed bad pixel is masked.
-- No rectangle crosses an amplifier's boundary.
-- No good pixel in a protected area is masked.
+**Where the proofs stop**
+- Nothing is proved about the C code. What a file masks is taken from src/file_format.stet, which
+  restates legacy/bpr.h. The counts suppose that the old reader gives one answer for each pixel.
+- They don't say that a run ends, how long it takes, or that memory and the stack suffice. Nor do
+  they rule out an overflow in `refine.masked_count`, which adds up at most 2^32 pixels.
+
+**Checked on every run,** pixel by pixel, through the old reader: the same three rules. It's proved
+that nothing is saved unless those bytes passed, with that camera and list. So if the reader ever
+disagreed with the format in a way that broke a rule, the program would panic and save nothing.
 
 **Only tested**
-- The C code, reading the inputs, encoding the file, fetching the mask for the check and the counts,
-  and printing the report.
-- That merging gives a file that passes the check, and that defects are refused only if no 8
-  rectangles would do.
+- The C code, and that the old reader loads and masks as src/file_format.stet says.
+- That inputs without a mistake are accepted, and the messages and exit codes, including which
+  amplifiers a refusal names.
+- Laying out the tables, and filling in the list of rectangles, the `rectangles` column and all of
+  `compare`'s table.
+- That few good pixels are sacrificed. On fixed samples, lists of 13 pixels lose at most 1% more in
+  all than the best files would, and eight patches of hot pixels lose no more than a rectangle for
+  each. Scattered lists of 20 to 500 pixels are only kept from getting more than 1% worse.
 - That a crash, or two runs at once, leave a whole file.
 
 The merging is a heuristic, so a file may sacrifice more than the fewest pixels possible. With
