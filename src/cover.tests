@@ -1,5 +1,5 @@
 import random
-import ./samples { Corners, pixel, pixels, rect, small_sensor }
+import ./samples { Corners, Outline, pixel, pixels, rect, small_sensor }
 import ./slow_model
 
 fn scatter(seed: u64, count: Size, side: Int) -> List<Rect> {
@@ -52,4 +52,18 @@ test "eight ragged columns cost nothing, as with the old writer" (seed: u64) {
 
   expect choose(rect(0, 7, 0, 39), Defects { bad }, 8) is some(rects)
     and pixels(rects) == pixels(bad)
+}
+
+// Merging meets a dead end here, so the answer has to come from the search for zones.
+test "hot pixels around two slanted protected strips are covered promptly" {
+  area = rect(0, 999, 0, 999)
+  protected = Outline.slanted.rows(400, 600, 150) + Outline.slanted.rows(600, 400, 150)
+  bad = scatter(7, 80, 1000)
+  expect choose(area, Defects { bad, protected }, 8) is not none
+}
+
+test "a large ragged patch in a protected area is refused promptly" {
+  area = rect(0, 300, 0, 300)
+  steps = List.filled_by(300, i => rect(0, i, 0, 300 - i))
+  expect choose(area, Defects { bad: steps, protected: [area] }, 8) is none
 }

@@ -15,6 +15,24 @@ pub fn one_amplifier(area: Rect, corner: Corner = :lower_left) -> Camera {
   Camera { amplifiers: [Amplifier { name: "A", area, corner }] }
 }
 
+pub type Outline = round | diamond | wedge | slanted
+
+// An operator has to list such a shape a row at a time.
+pub fn Outline.rows(self, x: Int, y: Int, radius: Int) -> List<Rect> {
+  List.filled_by(2 * radius + 1, row => {
+    up = row - radius
+    half_chord = (radius * radius - up * up).isqrt()
+    (left, right) = match self {
+      :round => (-half_chord, half_chord)
+      :diamond => (up.abs() - radius, radius - up.abs())
+      :wedge => (-radius, -up)
+      :slanted => (up, up)
+    }
+
+    rect(x + left, x + right, y + up, y + up)
+  })
+}
+
 // Generated rectangles stay on a small sensor, so that they often meet.
 pub const small_sensor = Rect { left: 0, right: 11, bottom: 0, top: 11 }
 
