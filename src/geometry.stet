@@ -124,8 +124,26 @@ pub fn Rect.clip(self, rects: [Rect]) -> List<Rect> {
   rects.filter_map(rect => @intersection(rect))
 }
 
+// Cuts this rectangle across its longer side, or returns none if it's a single pixel.
+pub fn Rect.halves(self) -> (Rect, Rect)? {
+  claim (result is none) == (@left == @right and @bottom == @top)
+  claim if result is some((one, other)) {
+    every x: Int, y: Int { @has(x, y) == (one.has(x, y) or other.has(x, y)) }
+  }
+
+  if @width() > @height() {
+    middle = (@left + @right) / 2
+    (Rect { ..self, right: middle }, Rect { ..self, left: middle + 1 })
+  } else if @height() > 1 {
+    middle = (@bottom + @top) / 2
+    (Rect { ..self, top: middle }, Rect { ..self, bottom: middle + 1 })
+  } else {
+    none
+  }
+}
+
 // Returns the parts of this rectangle that are to the left and to the right of a hole in it.
-pub fn Rect.beside(self, hole: Rect) -> List<Rect> {
+fn Rect.beside(self, hole: Rect) -> List<Rect> {
   require @overlaps(hole)
 
   var parts = List<Rect>()
@@ -134,7 +152,7 @@ pub fn Rect.beside(self, hole: Rect) -> List<Rect> {
   parts
 }
 
-pub fn Rect.below_and_above(self, hole: Rect) -> List<Rect> {
+fn Rect.below_and_above(self, hole: Rect) -> List<Rect> {
   require @overlaps(hole)
 
   var parts = List<Rect>()

@@ -1,5 +1,7 @@
 import random
-import ./samples { pixel, pixels, rect }
+import ./defects { Defects }
+import ./samples { Corners, pixel, pixels, rect, small_sensor }
+import ./slow_model
 
 // The slow model tries each way of dealing single pixels into groups. `groups` holds their bounds.
 fn can_group(bad: [Rect], groups: [Rect], obstacles: [Rect], limit: Int) -> Bool {
@@ -36,4 +38,22 @@ test "zones may cross" {
 test "a listed range may have to be divided between zones" {
   bad = [rect(2, 2, 0, 1), pixel(0, 0), pixel(4, 1)]
   expect find(bad, [pixel(1, 1), pixel(3, 0)], 2)?.sorted() == [rect(0, 2, 0, 0), rect(2, 4, 1, 1)]
+}
+
+// Each pixel becomes a block of 5,000 by 5,000, which doesn't change how many zones are needed.
+fn enlarged(area: Rect) -> Rect {
+  rect(5000 * area.left, 5000 * area.right + 4999, 5000 * area.bottom, 5000 * area.top + 4999)
+}
+
+test "huge ranges are shared out among zones without going pixel by pixel" (
+  ranges: [Corners; 6],
+  seed: u64,
+) {
+  var rng = random.new(seed)
+  protected = List.filled_by(rng.below(8), _ => pixel(rng.below(12), rng.below(12)))
+  bad = ranges.list().flat_map(range => range.rect().without(protected))
+  for limit in 0..=8 {
+    expect (find(bad.map(enlarged), protected.map(enlarged), limit) is not none)
+      == slow_model.can_fit(small_sensor, Defects { bad, protected }, limit)
+  }
 }

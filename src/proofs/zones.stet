@@ -1,87 +1,108 @@
 // Why the search for zones overlooks no solution.
 part of zones
 
-// `zone` holds every bad pixel that `other` does.
-spec fn can_replace(zone: Rect, other: Rect, bad: [Rect]) -> Bool {
-  every x: Int, y: Int {
-    if covers(bad, x, y) and other.has(x, y) { zone.has(x, y) }
-  }
-}
+spec fn is_pixel(rect: Rect) -> Bool { rect.left == rect.right and rect.bottom == rect.top }
 
 spec fn is_bad_pixel(rect: Rect, bad: [Rect]) -> Bool {
-  rect.left == rect.right and rect.bottom == rect.top and covers(bad, rect.left, rect.bottom)
+  is_pixel(rect) and covers(bad, rect.left, rect.bottom)
 }
 
-spec fn are_separated(seeds: [Rect], bad: [Rect], obstacles: [Rect]) -> Bool {
-  every second, seed in seeds {
-    is_bad_pixel(seed, bad)
-      and every first in 0..second { seeds[first].joined(seed).overlaps_any(obstacles) }
+// Each zone is inside the one at the same position in `larger`.
+spec fn can_grow_into(zones: [Rect], larger: [Rect]) -> Bool {
+  zones.size <= larger.size and every index, zone in zones { larger[index].contains(zone) }
+}
+
+spec fn is_dead_end(zones: [Rect], bad: [Rect], obstacles: [Rect], limit: Int) -> Bool {
+  every solution: List<Rect> {
+    if is_solution(solution, bad, obstacles, limit) { not can_grow_into(zones, solution) }
   }
 }
 
-spec fn zone_of(seed: Rect, zones: [Rect]) -> Int {
-  zones.find_where(zone => zone.has(seed.left, seed.bottom)) else zones.size
+// `way` holds the zones and `part`, reaches no further than they do, and is allowed if they were.
+spec fn is_way_to_add(
+  way: [Rect],
+  part: Rect,
+  zones: [Rect],
+  obstacles: [Rect],
+  limit: Int,
+) -> Bool {
+  covers_all(way, zones + [part])
+    and is_within_bounds(way, zones + [part])
+    and if are_allowed(zones, obstacles, limit) { are_allowed(way, obstacles, limit) }
 }
 
-// Each seed needs a zone of its own.
-proof fn needs_a_zone_each(
-  seeds: [Rect],
+// `way` is these zones, with `part` joined to the one at this position.
+spec fn joins_at(way: [Rect], at: Int, part: Rect, zones: [Rect]) -> Bool {
+  way.size == zones.size and every index, zone in zones {
+    way[index] == if index == at { zone.joined(part) } else { zone }
+  }
+}
+
+// No allowed way to add `part` to the zones is left out.
+spec fn are_enough(
+  ways: [List<Rect>],
+  part: Rect,
+  zones: [Rect],
+  obstacles: [Rect],
+  limit: Int,
+) -> Bool {
+  (every at, zone in zones {
+    if not zone.joined(part).overlaps_any(obstacles) {
+      any way in ways { joins_at(way, at, part, zones) }
+    }
+  })
+    and if zones.size < limit and not part.overlaps_any(obstacles) {
+      any way in ways { way == zones + [part] }
+    }
+}
+
+// One of a solution's zones holds the pixel. Either one of ours grows into it, or it can be moved
+// to the next position, where a new zone does.
+proof fn cannot_reach(
+  solution: [Rect],
+  ways: [List<Rect>],
+  pixel: Rect,
   zones: [Rect],
   bad: [Rect],
   obstacles: [Rect],
   limit: Int,
 ) {
-  require are_separated(seeds, bad, obstacles), is_solution(zones, bad, obstacles, limit)
-  claim seeds.size <= limit
+  require is_bad_pixel(pixel, bad), are_enough(ways, pixel, zones, obstacles, limit)
+  require every way in ways { is_dead_end(way, bad, obstacles, limit) }
+  claim not (is_solution(solution, bad, obstacles, limit) and can_grow_into(zones, solution))
 
-  pigeonhole_in_range(seeds, seed => zone_of(seed, zones), 0, zones.size)
-}
-
-// Any zone around the seed can be replaced by one of these.
-spec fn are_enough(options: [Rect], seed: Rect, bad: [Rect], obstacles: [Rect]) -> Bool {
-  every other: Rect {
-    if other.contains(seed) and not other.overlaps_any(obstacles) {
-      any option in options { can_replace(option, other, bad) }
+  if is_solution(solution, bad, obstacles, limit) and can_grow_into(zones, solution) {
+    at = solution.find_where(zone => zone.has(pixel.left, pixel.bottom)) else 0
+    prove at < solution.size and solution[at].contains(pixel)
+    if at < zones.size {
+      joined = zones[at].joined(pixel)
+      prove solution[at].contains(joined) and not joined.overlaps_any(obstacles)
+      prove any way in ways { can_grow_into(way, solution) }
+    } else {
+      moved =
+        solution[..zones.size] + [solution[at]] + solution[zones.size..at] + solution[at + 1..]
+      prove every zone in solution { moved.has(zone) }
+      prove is_solution(moved, bad, obstacles, limit)
+      prove can_grow_into(zones + [pixel], moved)
     }
   }
 }
 
-spec fn is_dead_end(zone: Rect, bad: [Rect], obstacles: [Rect], limit: Int) -> Bool {
-  every zones: List<Rect> {
-    if is_solution(zones, bad, obstacles, limit) {
-      every other in zones { not can_replace(zone, other, bad) }
-    }
-  }
-}
-
-// If a zone could replace one of a solution's, the others would cover all that it leaves.
-proof fn replaces_none(zone: Rect, rest: [Rect], bad: [Rect], obstacles: [Rect], limit: Int) {
-  require every x: Int, y: Int {
-    covers(rest, x, y) == (covers(bad, x, y) and not zone.has(x, y))
-  }
-
-  require has_no_solution(rest, obstacles, limit - 1)
-  claim is_dead_end(zone, bad, obstacles, limit)
-
-  prove every zones: List<Rect> {
-    every at in 0..zones.size {
-      if is_solution(zones, bad, obstacles, limit) { not can_replace(zone, zones[at], bad) }
-    }
-  } by {
-    prove if can_replace(zone, zones[at], bad) {
-      is_solution(zones.without(at), rest, obstacles, limit - 1)
-    }
-  }
-}
-
-proof fn all_ends_are_dead(
-  options: [Rect],
-  seed: Rect,
+proof fn all_ways_are_dead(
+  ways: [List<Rect>],
+  pixel: Rect,
+  zones: [Rect],
   bad: [Rect],
   obstacles: [Rect],
   limit: Int,
 ) {
-  require is_bad_pixel(seed, bad), are_enough(options, seed, bad, obstacles)
-  require every option in options { is_dead_end(option, bad, obstacles, limit) }
-  claim has_no_solution(bad, obstacles, limit)
+  require is_bad_pixel(pixel, bad), are_enough(ways, pixel, zones, obstacles, limit)
+  require every way in ways { is_dead_end(way, bad, obstacles, limit) }
+  claim is_dead_end(zones, bad, obstacles, limit) by {
+    prove every solution: List<Rect> {
+      not (is_solution(solution, bad, obstacles, limit) and can_grow_into(zones, solution))
+    } by {
+      cannot_reach(solution, ways, pixel, zones, bad, obstacles, limit)
+    }
+  }
 }
