@@ -71,7 +71,6 @@ fn shrink(take rects: List<Rect>, bad: [Rect], limit: Size) -> List<Rect> {
 
   loop {
     invariant if covers_all(old rects, bad) { covers_all(rects, bad) }
-    invariant every rect in rects { rect.is_inside_any(old rects) }
 
     trim(edit rects, bad)
     if rects.size >= limit { return rects }

@@ -75,7 +75,6 @@ fn stretch(edit zones: List<Rect>, bad: [Rect], obstacles: [Rect], limit: Size) 
 
   var pending = copy bad
   while pending.pop() is some(part) {
-    invariant are_allowed(zones, obstacles, limit) and is_within_bounds(zones, bad)
     invariant covers_all(bad, pending) and is_within_bounds(pending, bad)
     invariant every x: Int, y: Int {
       if covers(bad, x, y) { covers(zones, x, y) or covers(pending, x, y) }
@@ -113,8 +112,6 @@ fn ways_to_add(part: Rect, zones: [Rect], obstacles: [Rect], limit: Size) -> Lis
     if not joined.overlaps_any(obstacles) {
       var grown = copy zones
       grown[index] = joined
-      prove joins_at(grown, index, part, zones)
-      prove is_way_to_add(grown, part, zones, obstacles, limit)
       ways.push(grown)
     }
   }

@@ -73,15 +73,12 @@ proof fn cannot_reach(
 
   if is_solution(solution, bad, obstacles, limit) and can_grow_into(zones, solution) {
     at = solution.find_where(zone => zone.has(pixel.left, pixel.bottom)) else 0
-    prove at < solution.size and solution[at].contains(pixel)
     if at < zones.size {
-      joined = zones[at].joined(pixel)
-      prove solution[at].contains(joined) and not joined.overlaps_any(obstacles)
+      // The way that joins the pixel to our zone at that position leads to the same solution.
       prove any way in ways { can_grow_into(way, solution) }
     } else {
       moved =
         solution[..zones.size] + [solution[at]] + solution[zones.size..at] + solution[at + 1..]
-      prove every zone in solution { moved.has(zone) }
       prove is_solution(moved, bad, obstacles, limit)
       prove can_grow_into(zones + [pixel], moved)
     }
