@@ -62,6 +62,18 @@ spec fn were_read(
     and camera.has_no_overlap()
 }
 
+// No file at all could keep the rules for the camera and the list that this command names.
+spec fn is_hopeless(command: Command) -> Bool {
+  (camera_file, defects_file) = match command {
+    :write(camera, defects, _) | :compare(camera, defects) => (camera, defects)
+  }
+
+  any writer.make_file(camera, defects) failed {
+    were_read(camera, defects, camera_file, defects_file)
+      and every file: List<u8> { not writer.is_fit(file, camera, defects) }
+  }
+}
+
 fn parse_file<T: Owned>(file: cli.File, parse: fn(Str) -> T fails InvalidLine) -> T {
   text = io.read_text(file.path()) catch e { fail Failure.invalid_input("{e.unquoted()}") }
   parse(text) catch e {
@@ -156,6 +168,12 @@ fn report_error(exit_code: u8, message: Str) -> u8 {
 }
 
 fn main() -> u8 {
+  claim before report_error(exit_code, _) {
+    if exit_code == 1 {
+      any cli.read<Command>(_, _, _, _, _) returned command { is_hopeless(command) }
+    }
+  }
+
   command = cli.read<Command>("badpix") catch e { return cli.report(e) }
   run(command) catch failure {
     return match failure {
