@@ -30,6 +30,10 @@ test "a comment can't swallow the lines after a lone carriage return" {
   expect parse("bad 1 1 # hot\r\r\nbad 2 2\r").bad == [pixel(1, 1), pixel(2, 2)]
 }
 
+test "a comment can't swallow the line after a Unicode line separator" {
+  expect parse("# tonight\u{2028}bad 1 1\n") fails InvalidLine { number: 1, .. }
+}
+
 test "a coordinate is digits that fit in 16 bits" {
   word = each("-1", "1-", "1-2-3", "+1", "1.5", "65536", "99999999999999999999999")
   expect parse("bad 1 {word}") fails InvalidLine { problem: :bad_span, .. }
