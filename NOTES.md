@@ -19,7 +19,8 @@
 ## Other rules
 - Amplifiers may differ in size and have gaps between them, but can't overlap or share a name.
 - A bad pixel that's on no amplifier is a mistake, and so is a protected area that touches none.
-- Lines end with LF or CR LF. A lone CR within a line is a mistake, even in a comment.
+- Lines end with LF or CR LF. Any other line break within a line is a mistake, even in a comment:
+  a lone CR, a vertical tab, a form feed, U+0085, U+2028 or U+2029.
 - Defects and protected areas may repeat or overlap, and a pixel still counts once.
 - The order of the defect list's lines doesn't change the new writer's file.
 - `write` refuses an --out that is one of its inputs, and saves the file before it prints the report.

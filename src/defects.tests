@@ -26,12 +26,15 @@ test "a mistake in a list is reported with its line" {
 
 test "a comment can't swallow the lines after a lone carriage return" {
   text = each("# tonight\rbad 1 1\r", "bad 1 1 # hot\rbad 2 2\n", "bad 1 1\rbad 2 2")
-  expect parse(text) fails InvalidLine { number: 1, problem: :lone_carriage_return }
+  expect parse(text) fails InvalidLine { number: 1, problem: :other_line_break }
   expect parse("bad 1 1 # hot\r\r\nbad 2 2\r").bad == [pixel(1, 1), pixel(2, 2)]
 }
 
 test "a comment can't swallow the line after a Unicode line separator" {
-  expect parse("# tonight\u{2028}bad 1 1\n") fails InvalidLine { number: 1, .. }
+  expect parse("# tonight\u{2028}bad 1 1\n") fails InvalidLine {
+    number: 1,
+    problem: :other_line_break,
+  }
 }
 
 test "a coordinate is digits that fit in 16 bits" {

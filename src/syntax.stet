@@ -13,7 +13,7 @@ pub table Problem       | message: LogLine {
   no_amplifiers         | "expected at least one amplifier"
   bad_off_sensor        | "a bad pixel here isn't on any amplifier"
   protected_off_sensor  | "none of this area is on an amplifier"
-  lone_carriage_return  | "a line has to end with LF or CR LF, and not with CR alone"
+  other_line_break      | "a line has to end with LF or CR LF, and not with CR alone or another break"
 }
 
 pub data InvalidLine { number: Int, problem: Problem }
@@ -34,11 +34,16 @@ pub spec fn spells_area(x: [u8], y: [u8], area: Rect) -> Bool {
   spells_span(x, area.left, area.right) and spells_span(y, area.bottom, area.top)
 }
 
+// These are LF, vertical tab, form feed, CR, NEL, and the line and paragraph separators.
+fn is_line_break(character: Char) -> Bool {
+  character is '\n'..='\r' | '\u{85}' | '\u{2028}' | '\u{2029}'
+}
+
 pub fn words(line: Str) -> List<Str> {
   claim if succeeds { result == words_in(line) }
 
-  // An editor shows what follows a lone CR as a new line, but a comment would swallow it.
-  if line.trim().has('\r') { fail Problem.lone_carriage_return }
+  // An editor may show what follows one of these as a new line, but a comment would swallow it.
+  if line.trim().chars.any(each => is_line_break(each)) { fail Problem.other_line_break }
   (content, _) = line.cut('#')
   content.words().list()
 }
