@@ -7,6 +7,9 @@
 - Sometimes 8 rectangles can't cover an amplifier's bad pixels without masking a protected one. We
   then write nothing, so the guider keeps its last file. Would operators rather give up a rule?
 - Sensor coordinates count from 0 at the lower left. Do operators count from 1, as FITS does?
+- How hard must we try to spare good pixels? Among protected boxes, lists of about 13 hot pixels lose
+  some 5% more than the best file would, and about 1 in 200 loses two or three times as many. The
+  alternative is an exhaustive search for short lists, which is slower and more code.
 
 ## Rules that must always hold
 1. Every bad pixel that I list is masked when the old reader loads the file.

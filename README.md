@@ -47,13 +47,14 @@ The defect list has lines `bad X Y` and `protect X Y`. A bad pixel is masked eve
 ## How far to trust it
 
 **Proved**
-- If the inputs are accepted, no line of them is dropped or misread, and nothing is added. No two
-  amplifiers overlap, and every bad pixel is on one.
+- If the inputs are accepted, no line of them is dropped or misread, and nothing is added. A line
+  here ends at LF or CR LF. No two amplifiers overlap, and every bad pixel is on one.
 - `write` saves only to `--out`, and only a file that's right for the camera and the list that you
   named. It masks every bad pixel, crosses no amplifier's boundary, and masks no good pixel in a
   protected area. `compare` never saves.
-- The writer says that defects don't fit only if no file at all could keep those three rules.
-  Otherwise it makes one, and doesn't give up with a panic.
+- badpix reports an error with exit code 1 only if no file at all could keep those three rules, for
+  the camera and the list that you named. Where one could, the writer makes one, and doesn't give up
+  with a panic.
 - The `sacrificed` column that `write` prints is exact, for each whole amplifier and in total. It
   counts what the old reader masked when it loaded the bytes that were saved. The counts behind
   `good pixels` and `compare` are exact too, for the file, camera and list that they're given.
@@ -62,7 +63,8 @@ The defect list has lines `bad X Y` and `protect X Y`. A bad pixel is masked eve
 - Nothing is proved about the C code. What a file masks is taken from src/file_format.stet, which
   restates legacy/bpr.h. The counts suppose that the old reader gives one answer for each pixel.
 - They don't say that a run ends, how long it takes, or that memory and the stack suffice. Nor do
-  they rule out an overflow in `refine.masked_count`, which adds up at most 2^32 pixels.
+  they rule out an overflow where `refine.masked_count` and `zones.ways_to_add` add up the pixels of
+  at most 8 rectangles, which come to 2^35 at the most.
 
 **Checked on every run,** pixel by pixel, through the old reader: the same three rules. It's proved
 that nothing is saved unless those bytes passed, with that camera and list. So if the reader ever
@@ -70,15 +72,20 @@ disagreed with the format in a way that broke a rule, the program would panic an
 
 **Only tested**
 - The C code, and that the old reader loads and masks as src/file_format.stet says.
-- That inputs without a mistake are accepted, and the messages and exit codes, including which
-  amplifiers a refusal names.
+- That inputs without a mistake are accepted, and that any other kind of line break is refused, so
+  that a comment can't hide a line.
+- The messages and the other exit codes, and which amplifiers a refusal names.
+- That lists with round or slanted shapes, or with huge ranges, get their answer promptly. The search
+  behind a refusal is exhaustive, so some other list could still be slow.
 - Laying out the tables, and filling in the list of rectangles, the `rectangles` column and all of
   `compare`'s table.
 - That few good pixels are sacrificed. On fixed samples, lists of 13 pixels lose at most 1% more in
   all than the best files would, and eight patches of hot pixels lose no more than a rectangle for
-  each. Scattered lists of 20 to 500 pixels are only kept from getting more than 1% worse.
+  each. Scattered lists of 20 to 500 pixels are only kept from getting more than 1% worse. No test
+  compares a list that has protected areas with the best file.
 - That a crash, or two runs at once, leave a whole file.
 
-The merging is a heuristic, so a file may sacrifice more than the fewest pixels possible. With
-10,000 scattered defects on one amplifier a run takes under a second, and with 100,000 about six. It
-needs about a byte of memory for each pixel of the largest amplifier.
+The merging is a heuristic, so a file may sacrifice more than the fewest pixels possible, and on rare
+lists more than the old writer's would. With 10,000 scattered defects on one amplifier a run takes
+under a second, and with 100,000 about six. It needs about a byte of memory for each pixel of the
+largest amplifier.

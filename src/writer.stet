@@ -41,7 +41,7 @@ spec fn spares_protected_pixels(file: [u8], camera: Camera, defects: Defects) ->
 }
 
 pub fn make_file(camera: Camera, defects: Defects) -> List<u8> {
-  // masked_count adds up at most 2^32 pixels, but no proof says so.
+  // The sums in refine and zones add up at most 8 rectangles' pixels, but no proof says so.
   claim never panics except ["deep recursion", refine.masked_count, prelude.Slice.sum]
   claim if succeeds { is_fit(result, camera, defects) }
   claim if fails and camera.has_no_overlap() {
