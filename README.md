@@ -54,7 +54,7 @@ The defect list has lines `bad X Y` and `protect X Y`. A bad pixel is masked eve
   protected area. `compare` never saves.
 - badpix reports an error with exit code 1 only if no file at all could keep those three rules, for
   the camera and the list that you named. Where one could, the writer makes one, and doesn't give up
-  with a panic.
+  with a panic. Nothing in the writer can overflow, including the search behind a refusal.
 - The `sacrificed` column that `write` prints is exact, for each whole amplifier and in total. It
   counts what the old reader masked when it loaded the bytes that were saved. The counts behind
   `good pixels` and `compare` are exact too, for the file, camera and list that they're given.
@@ -62,9 +62,7 @@ The defect list has lines `bad X Y` and `protect X Y`. A bad pixel is masked eve
 **Where the proofs stop**
 - Nothing is proved about the C code. What a file masks is taken from src/file_format.stet, which
   restates legacy/bpr.h. The counts suppose that the old reader gives one answer for each pixel.
-- They don't say that a run ends, how long it takes, or that memory and the stack suffice. Nor do
-  they rule out an overflow where `refine.masked_count` and `zones.ways_to_add` add up the pixels of
-  at most 8 rectangles, which come to 2^35 at the most.
+- They don't say that a run ends, how long it takes, or that memory and the stack suffice.
 
 **Checked on every run,** pixel by pixel, through the old reader: the same three rules. It's proved
 that nothing is saved unless those bytes passed, with that camera and list. So if the reader ever

@@ -1,5 +1,5 @@
 // Wins back good pixels after merging, whose early joins couldn't take the later ones into account.
-import ./geometry { Rect, bounds, covers, covers_all }
+import ./geometry { Rect, bounds, covers, covers_all, total_pixels }
 
 // Whatever is inside an allowed rectangle is allowed too.
 spec fn allows_parts(is_allowed: fn(Rect) -> Bool) -> Bool {
@@ -31,13 +31,10 @@ pub fn improve(
   }
 }
 
-fn masked_count(rects: [Rect]) -> Int {
-  var count = 0
-  for index, rect in rects {
-    count += rect.without(rects[..index]).sum(part => part.pixel_count())
-  }
-
-  count
+fn masked_count(rects: [Rect]) -> i128 {
+  var parts = List<Rect>()
+  for index, rect in rects { parts.append(rect.without(rects[..index])) }
+  total_pixels(parts)
 }
 
 fn with_a_pair_joined(rects: [Rect], is_allowed: fn(Rect) -> Bool) -> List<List<Rect>> {

@@ -7,7 +7,6 @@ import ./defect_file { Table, slots_per_amplifier }
 import ./defects { Defects }
 import ./file_format { Edges, is_loadable, masks, slot_edges, table_masks, table_start, used_slots }
 import ./geometry { Rect, covers }
-import ./refine
 
 // The amplifiers that have too few slots to mask their bad pixels and spare their protected ones.
 pub data TooFewSlots { amplifiers: List<Text> }
@@ -41,8 +40,7 @@ spec fn spares_protected_pixels(file: [u8], camera: Camera, defects: Defects) ->
 }
 
 pub fn make_file(camera: Camera, defects: Defects) -> List<u8> {
-  // The sums in refine and zones add up at most 8 rectangles' pixels, but no proof says so.
-  claim never panics except ["deep recursion", refine.masked_count, prelude.Slice.sum]
+  claim never panics except ["deep recursion"]
   claim if succeeds { is_fit(result, camera, defects) }
   claim if fails and camera.has_no_overlap() {
     every file: List<u8> { not is_fit(file, camera, defects) }

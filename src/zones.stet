@@ -2,7 +2,7 @@
 // obstacle. It pays little heed to how many good pixels they hold.
 part proofs/zones
 
-import ./geometry { Rect, covers, covers_all, is_within_bounds }
+import ./geometry { Rect, covers, covers_all, is_within_bounds, total_pixels }
 
 pub spec fn is_solution(zones: [Rect], bad: [Rect], obstacles: [Rect], limit: Int) -> Bool {
   are_allowed(zones, obstacles, limit) and covers_all(zones, bad)
@@ -116,7 +116,7 @@ fn ways_to_add(part: Rect, zones: [Rect], obstacles: [Rect], limit: Size) -> Lis
     }
   }
 
-  ways.sort_by(way => way.sum(zone => zone.pixel_count()))
+  ways.sort_by(way => total_pixels(way))
   prove is_way_to_add(zones + [part], part, zones, obstacles, limit)
     or zones.size >= limit
     or part.overlaps_any(obstacles)
