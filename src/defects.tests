@@ -52,6 +52,37 @@ test "a protected area may span a gap or an edge, but can't miss the sensor" {
   expect parse("protect 20-21 0-9") fails InvalidLine { problem: :protected_off_sensor, .. }
 }
 
+test "a guide box has a name, a rank and an area, which may overlap anything" {
+  expect parse(
+    "guide vega 65535 15-40 0-20\nbad 16 1\nguide Vega 01 16 1 # faint\nguide A 1 16 1"
+  ).boxes
+    == [
+      GuideBox { name: "vega", rank: 65_535, area: rect(15, 40, 0, 20) },
+      GuideBox { name: "Vega", rank: 1, area: pixel(16, 1) },
+      GuideBox { name: "A", rank: 1, area: pixel(16, 1) },
+    ]
+}
+
+test "a rank is digits from 1 to 65535" {
+  word = each("0", "65536", "-1", "+1", "1.0", "1-2", "first", "99999999999999999999999")
+  expect parse("guide vega {word} 1 1") fails InvalidLine { number: 1, problem: :bad_rank }
+}
+
+test "a mistake in a guide box is reported with its line" {
+  line = each("guide", "guide vega 1 1", "guide alpha lyrae 1 1 1", "guide #1 1 1 1")
+  expect parse("bad 1 1\n{line}") fails InvalidLine { number: 2, problem: :not_a_box }
+  expect parse("guide vega 1 5-4 1") fails InvalidLine { problem: :backward_span, .. }
+  expect parse("guide vega 1 20-21 0-9") fails InvalidLine { problem: :protected_off_sensor, .. }
+}
+
+test "two boxes can't share a name, even if they're the same" {
+  again = each("guide vega 1 1 1", "guide vega 2 5 5")
+  expect parse("guide vega 1 1 1\nguide deneb 1 1 1\n{again}") fails InvalidLine {
+    number: 3,
+    problem: :repeated_box_name,
+  }
+}
+
 // Writes a line in any of the ways that an operator might.
 fn any_spelling(keyword: Str, area: Rect) -> Text {
   spans = [(area.left, area.right), (area.bottom, area.top)].map(((low, high)) => {
@@ -64,11 +95,22 @@ fn any_spelling(keyword: Str, area: Rect) -> Text {
   "{before}{words}{after}"
 }
 
-test "every list without a mistake is accepted" (bad: List<Rect>, protected: List<Rect>) {
+test "every list without a mistake is accepted" (
+  bad: List<Rect>,
+  protected: List<Rect>,
+  ranked: List<(Rank, Rect)>,
+) {
+  boxes = List.filled_by(ranked.size, i => GuideBox {
+    name: "α{i}",
+    rank: ranked[i].0,
+    area: ranked[i].1,
+  })
+
   var lines = bad.map(area => any_spelling("bad", area))
   lines += protected.map(area => any_spelling("protect", area))
+  lines += boxes.map(box => any_spelling("guide {box.name} {box.rank}", box.area))
   camera = one_amplifier(rect(0, 65_535, 0, 65_535))
-  expect Defects.parse(lines.join(""), camera) == Defects { bad, protected }
+  expect Defects.parse(lines.join(""), camera) == Defects { bad, protected, boxes }
 }
 
 test "an area is refused only for its pixels that are off the sensor" (corners: Corners) {

@@ -4,10 +4,13 @@ import ./geometry { Coordinate, Rect }
 pub table Problem       | message: LogLine {
   not_an_amplifier      | "expected: amplifier NAME X Y CORNER"
   not_a_defect          | "expected: bad X Y, or protect X Y"
+  not_a_box             | "expected: guide NAME RANK X Y"
+  bad_rank              | "expected a rank from 1 to 65535"
   bad_span              | "expected a number from 0 to 65535, or a range such as 10-19"
   backward_span         | "a range has to go from low to high"
   bad_corner            | "expected lower-left, lower-right, upper-left or upper-right"
   repeated_name         | "an earlier amplifier has this name"
+  repeated_box_name     | "an earlier box has this name"
   overlapping_amplifier | "this overlaps an earlier amplifier"
   too_many_amplifiers   | "a defect file holds at most 255 amplifiers"
   no_amplifiers         | "expected at least one amplifier"
