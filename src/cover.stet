@@ -22,6 +22,30 @@ pub spec fn is_hopeless(area: Rect, defects: Defects, limit: Int) -> Bool {
   every rects: List<Rect> { not keeps_rules(rects, area, defects, limit) }
 }
 
+// Returns the area's bad pixels, and its protected good ones.
+fn bad_and_obstacles(area: Rect, defects: Defects) -> (List<Rect>, List<Rect>) {
+  claim every x: Int, y: Int {
+    covers(result.0, x, y) == (area.has(x, y) and covers(defects.bad, x, y))
+  }
+
+  claim every x: Int, y: Int {
+    covers(result.1, x, y)
+      == (area.has(x, y) and covers(defects.protected, x, y) and not covers(result.0, x, y))
+  }
+
+  // Sorting keeps the list's order from deciding ties.
+  var bad = area.clip(defects.bad).sorted()
+  bad.dedup()
+  obstacles = area.clip(defects.protected).sorted().flat_map(protected => protected.without(bad))
+  (bad, obstacles)
+}
+
+// Says whether `choose` would succeed, without the work of sparing good pixels.
+pub fn can_fit(area: Rect, defects: Defects, limit: Size) -> Bool {
+  (bad, obstacles) = bad_and_obstacles(area, defects)
+  zones.find(bad, obstacles, limit) is not none
+}
+
 // Returns at most `limit` rectangles within `area` that mask its bad pixels and none of its
 // protected good ones, or none if that can't be done.
 pub fn choose(area: Rect, defects: Defects, limit: Size) -> List<Rect>? {
@@ -29,20 +53,9 @@ pub fn choose(area: Rect, defects: Defects, limit: Size) -> List<Rect>? {
   claim if result is some(rects) { keeps_rules(rects, area, defects, limit) }
   claim if result is none { is_hopeless(area, defects, limit) }
 
-  // Sorting keeps the list's order from deciding ties.
-  var bad = area.clip(defects.bad).sorted()
-  bad.dedup()
-  obstacles = area.clip(defects.protected).sorted().flat_map(protected => protected.without(bad))
-  prove every x: Int, y: Int {
-    covers(bad, x, y) == (area.has(x, y) and covers(defects.bad, x, y))
-  }
+  (bad, obstacles) = bad_and_obstacles(area, defects)
 
-  prove every x: Int, y: Int {
-    covers(obstacles, x, y)
-      == (area.has(x, y) and covers(defects.protected, x, y) and not covers(bad, x, y))
-  }
-
-  // So if there are no zones, then no rectangles keep the rules.
+  // If there are no zones, then no rectangles keep the rules.
   prove every rects: List<Rect> {
     if keeps_rules(rects, area, defects, limit) { zones.is_solution(rects, bad, obstacles, limit) }
   }

@@ -4,6 +4,7 @@ import cli
 import io
 import system
 import ./audit { Finding }
+import ./boxes { Plan }
 import ./camera { Camera, are_described_by }
 import ./defect_file { slots_per_amplifier }
 import ./defects { Defects }
@@ -68,7 +69,7 @@ spec fn is_hopeless(command: Command) -> Bool {
     :write(camera, defects, _) | :compare(camera, defects) => (camera, defects)
   }
 
-  any writer.make_file(camera, defects) failed {
+  any boxes.make_plan(camera, defects) failed {
     were_read(camera, defects, camera_file, defects_file)
       and every file: List<u8> { not writer.is_fit(file, camera, defects) }
   }
@@ -89,8 +90,8 @@ fn read_inputs(camera_file: cli.File, defects_file: cli.File) -> (Camera, Defect
   (camera, defects)
 }
 
-fn make_file(camera: Camera, defects: Defects) -> List<u8> {
-  writer.make_file(camera, defects) catch e {
+fn make_plan(camera: Camera, defects: Defects) -> Plan {
+  boxes.make_plan(camera, defects) catch e {
     names = e.amplifiers.join(", ")
     fail Failure.too_few_slots(
       "{slots_per_amplifier} rectangles can't mask every bad pixel and spare the protected areas in: {names}"
@@ -134,9 +135,9 @@ fn write(camera_file: cli.File, defects_file: cli.File, out: cli.File) {
   refuse_to_overwrite(camera_file, out)
   refuse_to_overwrite(defects_file, out)
 
-  file = make_file(camera, defects)
-  findings = verify(camera, defects, file)
-  io.save(out.path(), file) catch e { fail Failure.write_failed("{e.unquoted()}") }
+  plan = make_plan(camera, defects)
+  findings = verify(camera, defects, plan.file)
+  io.save(out.path(), plan.file) catch e { fail Failure.write_failed("{e.unquoted()}") }
   print(report.sacrifices(findings))
 }
 
@@ -148,12 +149,12 @@ fn compare(camera_file: cli.File, defects_file: cli.File) {
     panic("the old writer's file is malformed: {fault}")
   }
 
-  new_file = make_file(camera, defects) catch refusal {
+  plan = make_plan(camera, defects) catch refusal {
     print(report.comparison(old_findings, none))
     fail refusal
   }
 
-  print(report.comparison(old_findings, verify(camera, defects, new_file)))
+  print(report.comparison(old_findings, verify(camera, defects, plan.file)))
 }
 
 fn run(command: Command) {

@@ -1,7 +1,7 @@
 // Shapes and cameras that several modules' tests use.
 import random
 import ./camera { Amplifier, Camera, Corner }
-import ./defects { Defects }
+import ./defects { Defects, GuideBox }
 import ./geometry { Coordinate, Rect }
 import ./legacy { Mask }
 
@@ -89,4 +89,26 @@ pub fn Night.defects(self) -> Defects {
     bad: hot + [@blemish.rect()],
     protected: [@protected.rect(), pixel(rng.below(12), rng.below(12))],
   }
+}
+
+// Bad and protected pixels are mixed so closely that the largest amplifier needs about 8 slots.
+pub fn crowded_night(seed: u64) -> Defects {
+  var rng = random.new(seed), cells = List.filled_by(144, i => pixel(i % 12, i / 12))
+  rng.shuffle(edit cells)
+  Defects { bad: copy cells[..50], protected: copy cells[45..65 + rng.below(25)] }
+}
+
+// These defects always fit, but seldom with all of their boxes. Those often tie, overlap, span
+// amplifiers and reach past the sensor.
+pub fn starry_night(seed: u64) -> Defects {
+  var rng = random.new(seed)
+  bad = List.filled_by(20 + rng.below(40), _ => pixel(rng.below(12), rng.below(12)))
+  boxes = List.filled_by(8, index => {
+    (x, y) = (rng.below(12), rng.below(12))
+    area =
+      rect(max(x - rng.below(6), 0), x + rng.below(4), max(y - rng.below(6), 0), y + rng.below(4))
+    GuideBox { name: "g{index + 6}", rank: 1 + rng.below(4), area }
+  })
+
+  Defects { bad, protected: [pixel(rng.below(12), rng.below(12))], boxes }
 }

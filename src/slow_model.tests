@@ -1,5 +1,6 @@
 // Slow and obvious answers to judge the writer by. They call none of the program's own code.
-import ./defects { Defects }
+import ./camera { Camera }
+import ./defects { Defects, GuideBox }
 import ./geometry { Rect }
 import ./samples { pixels, rect }
 
@@ -51,6 +52,18 @@ fn is_clear(left: Int, right: Int, y: Int, allowed: Set<(Int, Int)>) -> Bool {
   }
 
   true
+}
+
+// Gives each box its turn, and says whether it's kept.
+pub fn verdicts(camera: Camera, defects: Defects) -> List<(GuideBox, Bool)> {
+  var decided = List<(GuideBox, Bool)>()
+  for box in defects.boxes.sorted_by(each => each.name.bytes).sorted_by(each => each.rank) {
+    kept = decided.filter(entry => entry.1).map(entry => entry.0.area)
+    wanted = Defects { bad: defects.bad, protected: defects.protected + kept + [box.area] }
+    decided.push((box, camera.amplifiers.all(amplifier => can_fit(amplifier.area, wanted, 8))))
+  }
+
+  decided
 }
 
 // Counts the pixels that are in any of the rectangles, a column at a time.

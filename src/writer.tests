@@ -1,9 +1,10 @@
 // These tests judge whole files by the old reader's pixels, and not by the program's own check.
-import random
 import ./audit
 import ./camera { Corner }
 import ./legacy { Legacy, Mask }
-import ./samples { Night, masked_pixels, one_amplifier, pixel, pixels, quadrants, rect }
+import ./samples {
+  Night, crowded_night, masked_pixels, one_amplifier, pixel, pixels, quadrants, rect,
+}
 import ./slow_model
 import ./tally { Tally }
 
@@ -51,13 +52,6 @@ test "the new writer's file keeps the rules, and its count is exact" (
   camera = quadrants(corners)
   defects = night.defects()
   expect_outcome(camera, defects, crowded_names(camera, defects))
-}
-
-// Bad and protected pixels are mixed so closely that the largest amplifier needs about 8 slots.
-fn crowded_night(seed: u64) -> Defects {
-  var rng = random.new(seed), cells = List.filled_by(144, i => pixel(i % 12, i / 12))
-  rng.shuffle(edit cells)
-  Defects { bad: copy cells[..50], protected: copy cells[45..65 + rng.below(25)] }
 }
 
 test "a crowded list is refused just when no 8 rectangles would do" (

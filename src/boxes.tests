@@ -1,0 +1,77 @@
+import random
+import ./camera { Corner }
+import ./samples { crowded_night, one_amplifier, pixel, quadrants, rect, starry_night }
+import ./slow_model
+import ./writer { TooFewSlots }
+
+fn kept_names(plan: Plan) -> List<Text> {
+  plan.verdicts.filter(verdict => verdict.is_kept).map(verdict => verdict.box.name)
+}
+
+test "boxes go by rank, and then by the bytes of their names" {
+  order: List<(Int, Text)> = [(2, "Z"), (2, "g"), (2, "g10"), (2, "g9"), (2, "é"), (10, "A")]
+  boxes = order.map(((rank, name)) => GuideBox { name, rank, area: pixel(0, 0) })
+  expect ranked(boxes.reversed()) == boxes
+}
+
+test "one wanted box outweighs any number of later ones" {
+  // Of these nine pixels, only the first two or the last two can be joined.
+  defects = Defects {
+    bad: List.filled_by(9, i => pixel(2 * i, 0)),
+    protected: [rect(2, 14, 0, 0)],
+    boxes: [
+      GuideBox { name: "first", rank: 1, area: pixel(1, 0) },
+      GuideBox { name: "second", rank: 2, area: pixel(15, 0) },
+      GuideBox { name: "third", rank: 3, area: pixel(15, 0) },
+      GuideBox { name: "all-bad", rank: 4, area: pixel(16, 0) },
+      GuideBox { name: "protected", rank: 5, area: pixel(3, 0) },
+    ],
+  }
+
+  expect kept_names(make_plan(one_amplifier(rect(0, 16, 0, 0)), defects))
+    == ["first", "all-bad", "protected"]
+}
+
+test "the model's boxes are kept, and the file is as if they were protected" (
+  corners: [Corner; 4],
+  seed: u64,
+) {
+  camera = quadrants(corners)
+  defects = starry_night(seed)
+  expected = slow_model.verdicts(camera, defects)
+  plan = make_plan(camera, defects)
+  expect plan.verdicts.map(verdict => (verdict.box, verdict.is_kept)) == expected
+
+  kept = expected.filter(((_, is_kept)) => is_kept).map(((box, _)) => box.area)
+  expect plan.file
+    == writer.make_file(camera, Defects { bad: defects.bad, protected: kept + defects.protected })
+}
+
+test "the order of the lines doesn't change the plan" (corners: [Corner; 4], seed: u64) {
+  var rng = random.new(seed), shuffled = starry_night(seed)
+  rng.shuffle(edit shuffled.bad)
+  rng.shuffle(edit shuffled.boxes)
+  expect make_plan(quadrants(corners), shuffled)
+    == make_plan(quadrants(corners), starry_night(seed))
+}
+
+test "boxes don't change whether a list is refused, or for which amplifiers" (
+  corners: [Corner; 4],
+  seed: u64,
+) {
+  camera = quadrants(corners)
+  defects = Defects { ..crowded_night(seed), boxes: starry_night(seed).boxes }
+  crowded = camera.amplifiers.filter(each => not slow_model.can_fit(each.area, defects, 8))
+  if crowded.is_empty() {
+    expect make_plan(camera, defects) succeeds
+  } else {
+    expect make_plan(camera, defects) fails TooFewSlots { amplifiers }
+      and amplifiers == crowded.map(each => each.name)
+  }
+}
+
+test "most generated nights have both kept and dropped boxes" {
+  camera = quadrants([:lower_left; 4])
+  plans = List.filled_by(20, seed => make_plan(camera, starry_night(u64(seed))))
+  expect plans.count(plan => 0 < kept_names(plan).size < plan.verdicts.size) > 10
+}
