@@ -1,9 +1,10 @@
 // Loads a defect file with the old reader, and finds out what the guider would see.
+import ./boxes { Plan }
 import ./camera { Amplifier, Camera }
-import ./defects { Defects }
+import ./defects { Defects, GuideBox }
 import ./geometry { Rect }
 import ./legacy { Mask }
-import ./tally { Tally, Window, count_sacrificed, is_harmless, shows }
+import ./tally { Tally, Window, count_bad, count_sacrificed, is_harmless, shows }
 
 // One of a file's rectangles, and the number of good pixels under it.
 pub data Slot { own: Rect, on_sensor: Rect, sacrificed: Int }
@@ -11,7 +12,15 @@ pub data Slot { own: Rect, on_sensor: Rect, sacrificed: Int }
 // What a file does to one amplifier.
 pub data Finding { amplifier: Amplifier, slots: List<Slot>, tally: Tally }
 
-pub type Fault = unreadable(Text) | crosses_boundary | misses_bad_pixel | masks_protected_pixel
+// What a file does to one guide box.
+pub data BoxCount { box: GuideBox, bad: Int = 0, sacrificed: Int = 0 }
+
+pub type Fault =
+  | unreadable(Text)
+  | crosses_boundary
+  | misses_bad_pixel
+  | masks_protected_pixel
+  | masks_kept_box
 
 // Each of the old reader's answers so far showed the pixels in `masked`, and no others.
 spec fn reader_showed(masked: [Rect]) -> Bool {
@@ -129,4 +138,34 @@ pub fn total(findings: [Finding]) -> Tally {
   var sum = Tally {}
   for finding in findings { sum.add(finding.tally) }
   sum
+}
+
+// A box may reach far beyond the sensor, so this reads only its parts that are on an amplifier.
+fn count_box(mask: Mask, box: GuideBox, camera: Camera, defects: Defects) -> BoxCount {
+  var count = BoxCount { box }
+  for amplifier in camera.amplifiers {
+    part = amplifier.area.intersection(box.area) else continue
+    count.bad += count_bad(part, defects)
+    count.sacrificed += tally_area(mask, part, defects).sacrificed
+  }
+
+  count
+}
+
+// Returns a count for each box, with the most wanted first.
+pub fn read_back_boxes(camera: Camera, defects: Defects, file: [u8]) -> List<BoxCount> {
+  mask = Mask.load(camera, file) catch e { fail Fault.unreadable(e.message) }
+  var counts = List<BoxCount>()
+  for box in boxes.ranked(defects.boxes) { counts.push(count_box(mask, box, camera, defects)) }
+  counts
+}
+
+// Like `read_back_boxes`, but fails unless the plan's file spares the boxes that it keeps.
+pub fn verify_boxes(camera: Camera, defects: Defects, plan: Plan) -> List<BoxCount> {
+  counts = read_back_boxes(camera, defects, plan.file)
+  for index, verdict in plan.verdicts {
+    if verdict.is_kept and counts[index].sacrificed != 0 { fail Fault.masks_kept_box }
+  }
+
+  counts
 }

@@ -1,3 +1,4 @@
+import ./boxes { Verdict }
 import ./defect_file
 import ./samples { one_amplifier, pixel, rect }
 
@@ -39,4 +40,17 @@ test "every row is counted once, however many calls it takes" {
   findings =
     verify(camera, Defects { bad: [pixel(1, area.top)] }, defect_file.encode(camera, [[area]]))
   expect total(findings).sacrificed == 2 * height - 1
+}
+
+test "a file that masks a good pixel in a box is refused only if the box is kept" {
+  box = GuideBox { name: "vega", rank: 1, area: rect(0, 11, 0, 2) }
+  defects = Defects { ..listed, boxes: [box] }
+  file = file_of([rect(11, 13, 1, 3)])
+  expect verify_boxes(guider, defects, Plan {
+    file,
+    verdicts: [Verdict { box, is_kept: true }],
+  }) fails :masks_kept_box
+
+  expect verify_boxes(guider, defects, Plan { file, verdicts: [Verdict { box, is_kept: false }] })
+    == [BoxCount { box, bad: 1, sacrificed: 1 }]
 }

@@ -3,7 +3,7 @@
 import cli
 import io
 import system
-import ./audit { Finding }
+import ./audit { BoxCount, Finding }
 import ./boxes { Plan }
 import ./camera { Camera, are_described_by }
 import ./defect_file { slots_per_amplifier }
@@ -105,6 +105,12 @@ fn verify(camera: Camera, defects: Defects, file: [u8]) -> List<Finding> {
   }
 }
 
+fn verify_boxes(camera: Camera, defects: Defects, plan: Plan) -> List<BoxCount> {
+  audit.verify_boxes(camera, defects, plan) catch fault {
+    panic("the new writer's file is wrong: {fault}")
+  }
+}
+
 fn refuse_to_overwrite(input: cli.File, out: cli.File) {
   is_input = io.is_same_file(input.path(), out.path()) catch e {
     fail Failure.write_failed("{e.unquoted()}")
@@ -124,8 +130,13 @@ fn write(camera_file: cli.File, defects_file: cli.File, out: cli.File) {
   claim before print(text) {
     any audit.verify(camera, defects, file) returned findings {
       were_read(camera, defects, camera_file, defects_file)
-        and text == report.sacrifices(findings)
-        and any io.save(_, saved, _) returned _ { saved == file }
+        and (any io.save(_, saved, _) returned _ { saved == file })
+        and any audit.verify_boxes(same_camera, same_defects, plan) returned counts {
+          same_camera == camera
+            and same_defects == defects
+            and plan.file == file
+            and text == report.written(findings, plan.verdicts, counts)
+        }
     }
   }
 
@@ -137,8 +148,9 @@ fn write(camera_file: cli.File, defects_file: cli.File, out: cli.File) {
 
   plan = make_plan(camera, defects)
   findings = verify(camera, defects, plan.file)
+  counts = verify_boxes(camera, defects, plan)
   io.save(out.path(), plan.file) catch e { fail Failure.write_failed("{e.unquoted()}") }
-  print(report.sacrifices(findings))
+  print(report.written(findings, plan.verdicts, counts))
 }
 
 fn compare(camera_file: cli.File, defects_file: cli.File) {

@@ -6,7 +6,7 @@ import server/scenarios {
 import ./camera { Corner }
 import ./geometry { Rect }
 import ./legacy { Mask }
-import ./samples { Night, masked_pixels, pixels, quadrants, rect, small_sensor }
+import ./samples { Night, masked_pixels, pixels, quadrants, rect, small_sensor, starry_night }
 import ./slow_model
 
 const two_amplifiers = """
@@ -146,8 +146,9 @@ fn write_inputs(camera: Camera, defects: Defects) {
     camera.amplifiers.map(each => "amplifier {each.name} {spans(each.area)} {each.corner.word}")
   bad = defects.bad.map(area => "bad {spans(area)}")
   protected = defects.protected.map(area => "protect {spans(area)}")
+  guides = defects.boxes.map(box => "guide {box.name} {box.rank} {spans(box.area)}")
   write_file("camera", amplifiers.join("\n"))
-  write_file("list", (protected + bad).join("\n"))
+  write_file("list", (protected + guides + bad).join("\n"))
 }
 
 // Returns each line with single spaces between its cells.
@@ -230,5 +231,151 @@ test "what's printed is what the old reader finds in the files" (corners: [Corne
     expect pixel_counts(mask, small_sensor, defects) is (0, _, 0)
     expect_write_report(written.stdout, camera, mask, defects)
     expect_comparison(compared.stdout, "new", camera, mask, defects)
+  })
+}
+
+// Lists these lines, and nine bad pixels in a row, of which two have to be joined.
+fn write_row_of_nine(lines: Str) {
+  write_file("camera", "amplifier A 0-49 0-9 lower-left")
+  write_file("list", lines + [0, 2, 5, 9, 14, 20, 27, 35, 44].map(x => "\nbad {x} 5").join(""))
+}
+
+const three_stars = "guide altair 10 15-19 4-6\nguide deneb 2 14-44 4-6\nguide vega 1 0-14 4-6"
+
+test "write says which boxes it kept, and gives a turn to those after a dropped one"
+    with scenarios {
+  with_tool(() => {
+    write_row_of_nine(three_stars)
+    stdout = """
+      amplifier  sensor x  sensor y  own x  own y  good pixels
+      A          0         5         0      5                0
+      A          2         5         2      5                0
+      A          5         5         5      5                0
+      A          9         5         9      5                0
+      A          14        5         14     5                0
+      A          20-27     5         20-27  5                6
+      A          35        5         35     5                0
+      A          44        5         44     5                0
+
+      amplifier  rectangles  sacrificed
+      A                   8           6
+      total               8           6
+
+      box     rank  state    bad  sacrificed
+      vega       1  kept       5           0
+      deneb      2  dropped    5           6
+      altair    10  kept       0           0
+
+      """
+    expect run_command("write camera list -o out") == CommandResult { stdout }
+  })
+}
+
+test "a tie between boxes goes to the name whose bytes come first" with scenarios {
+  with_tool(() => {
+    write_row_of_nine("guide g9 1 2-14 4-6\nguide g10 1 14-60 4-6\nprotect 1 5")
+    stdout = """
+      amplifier  sensor x  sensor y  own x  own y  good pixels
+      A          0         5         0      5                0
+      A          2-5       5         2-5    5                2
+      A          9         5         9      5                0
+      A          14        5         14     5                0
+      A          20        5         20     5                0
+      A          27        5         27     5                0
+      A          35        5         35     5                0
+      A          44        5         44     5                0
+
+      amplifier  rectangles  sacrificed
+      A                   8           2
+      total               8           2
+
+      box  rank  state    bad  sacrificed
+      g10     1  kept       5           0
+      g9      1  dropped    4           2
+
+      """
+    expect run_command("write camera list -o out") == CommandResult { stdout }
+  })
+}
+
+test "a box that one amplifier can't spare asks nothing of another" with scenarios {
+  with_tool(() => {
+    on_b = [50, 52, 55, 59, 64, 70, 77, 85, 94].map(x => "\nbad {x} 5").join("")
+    write_row_of_nine("guide wide 1 36-64 4-6\nguide east 2 65-99 4-6\nprotect 0-35 5{on_b}")
+    write_file("camera", "amplifier A 0-49 0-9 lower-left\namplifier B 50-99 0-9 upper-right")
+    stdout = """
+      amplifier  sensor x  sensor y  own x  own y  good pixels
+      A          0         5         0      5                0
+      A          2         5         2      5                0
+      A          5         5         5      5                0
+      A          9         5         9      5                0
+      A          14        5         14     5                0
+      A          20        5         20     5                0
+      A          27        5         27     5                0
+      A          35-44     5         35-44  5                8
+      B          50-52     5         47-49  4                1
+      B          55        5         44     4                0
+      B          59        5         40     4                0
+      B          64        5         35     4                0
+      B          70        5         29     4                0
+      B          77        5         22     4                0
+      B          85        5         14     4                0
+      B          94        5         5      4                0
+
+      amplifier  rectangles  sacrificed
+      A                   8           8
+      B                   8           1
+      total              16           9
+
+      box   rank  state    bad  sacrificed
+      wide     1  dropped    6           9
+      east     2  kept       4           0
+
+      """
+    expect run_command("write camera list -o out") == CommandResult { stdout }
+  })
+}
+
+test "a box may span a gap, and reach far beyond the sensor" with scenarios {
+  with_tool(() => {
+    write_row_of_nine("guide sky 65535 0-65535 0-65535\nbad 65535 65535")
+    write_file("camera", "amplifier A 0-49 0-9 lower-left\namplifier B 65535 65535 upper-right")
+    rows = printed_rows(run_command("write camera list -o out").stdout)
+    expect rows.last() == "sky 65535 dropped 10 1"
+  })
+}
+
+test "a mistake in a box is reported with its line" with scenarios {
+  with_tool(() => {
+    write_file("list", "guide vega 1 0-9 0-9\nguide vega 2 20-29 0-9\n")
+    expect run_command("write camera list -o out")
+      == failure(2, "list:2: an earlier box has this name")
+    write_file("list", "guide vega 0 0-9 0-9\n")
+    expect run_command("write camera list -o out")
+      == failure(2, "list:1: expected a rank from 1 to 65535")
+  })
+}
+
+test "the boxes' rows are the model's, with what the old reader finds in the files" (
+  corners: [Corner; 4],
+  seed: u64,
+) with scenarios {
+  camera = quadrants(corners)
+  defects = starry_night(seed)
+  verdicts = slow_model.verdicts(camera, defects)
+  with_tool(() => {
+    write_inputs(camera, defects)
+    written = printed_rows(run_command("write camera list -o out").stdout)
+    mask = Mask.load(camera, read_file_bytes("out") else panic("write saved nothing"))
+    for index, (box, is_kept) in verdicts {
+      bad = pixels(defects.bad).intersection(pixels([box.area])).size
+      sacrificed = pixel_counts(mask, box.area, defects).1
+      state = if is_kept { "kept" } else { "dropped" }
+      expect written.last_items(verdicts.size)[index]
+        == "{box.name} {box.rank} {state} {bad} {sacrificed}"
+
+      // A dropped box that lost nothing could have been kept.
+      expect is_kept == (sacrificed == 0)
+    }
   })
 }

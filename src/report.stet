@@ -1,6 +1,7 @@
 // The tables that the commands print.
 import unicode
-import ./audit { Finding }
+import ./audit { BoxCount, Finding }
+import ./boxes { Verdict }
 import ./geometry { Rect }
 
 // Writes a span as the defect list does.
@@ -56,6 +57,25 @@ pub fn sacrifices(findings: [Finding]) -> Text {
   claim result.ends_with(unicode.format_table(totals_rows(findings), [:left, :right, :right]))
 
   "{rectangle_table(findings)}\n{totals_table(findings)}"
+}
+
+fn verdict_rows(verdicts: [Verdict], counts: [BoxCount]) -> List<List<Text>> {
+  var rows: List<List<Text>> = [["box", "rank", "state", "bad", "sacrificed"]]
+  for index, verdict in verdicts {
+    count = counts[index]
+    state = if verdict.is_kept { "kept" } else { "dropped" }
+    rows.push([verdict.box.name, "{verdict.box.rank}", state, "{count.bad}", "{count.sacrificed}"])
+  }
+
+  rows
+}
+
+// Adds a table of the boxes, if there are any, to the report of what was sacrificed.
+pub fn written(findings: [Finding], verdicts: [Verdict], counts: [BoxCount]) -> Text {
+  if verdicts.is_empty() { return sacrifices(findings) }
+  box_table =
+    unicode.format_table(verdict_rows(verdicts, counts), [:left, :right, :left, :right, :right])
+  "{sacrifices(findings)}\n{box_table}"
 }
 
 fn comparison_row(name: Str, writer: Str, findings: [Finding]) -> List<Text> {

@@ -170,6 +170,16 @@ fn touching(area: Rect, rects: [Rect]) -> List<Rect> {
   rects.filter(rect => rect.overlaps(area))
 }
 
+pub fn count_bad(area: Rect, defects: Defects) -> Int {
+  nearby = touching(area, defects.bad)
+  var count = 0
+  for row in area.bottom..area.top + 1 {
+    count += paint_row(area, row, nearby).count(is_bad => is_bad)
+  }
+
+  count
+}
+
 pub fn Window.tally(self, defects: Defects) -> Tally {
   claim result.missed == count_pixels(@area, (x, y) => @misses(defects, x, y))
   claim result.sacrificed == count_pixels(@area, (x, y) => @sacrifices(defects, x, y))
