@@ -157,16 +157,22 @@ fn compare(camera_file: cli.File, defects_file: cli.File) {
   claim io.save never called
 
   (camera, defects) = read_inputs(camera_file, defects_file)
-  old_findings = audit.read_back(camera, defects, Legacy.write(camera, defects.bad)) catch fault {
+  old_file = Legacy.write(camera, defects.bad)
+  (old_findings, old_counts) = (
+    audit.read_back(camera, defects, old_file),
+    audit.read_back_boxes(camera, defects, old_file),
+  ) catch fault {
     panic("the old writer's file is malformed: {fault}")
   }
 
   plan = make_plan(camera, defects) catch refusal {
-    print(report.comparison(old_findings, none))
+    print(report.comparison(old_findings, none) + report.box_comparison(old_counts, none))
     fail refusal
   }
 
-  print(report.comparison(old_findings, verify(camera, defects, plan.file)))
+  findings = verify(camera, defects, plan.file)
+  counts = verify_boxes(camera, defects, plan)
+  print(report.comparison(old_findings, findings) + report.box_comparison(old_counts, counts))
 }
 
 fn run(command: Command) {

@@ -336,6 +336,46 @@ test "a box that one amplifier can't spare asks nothing of another" with scenari
   })
 }
 
+test "compare shows what each writer sacrifices in each box" with scenarios {
+  with_tool(() => {
+    write_row_of_nine("guide vega 1 30-44 4-6\nguide deneb 2 0-29 4-6\nprotect 1 5")
+    stdout = """
+      amplifier  writer  rectangles  missed  sacrificed  protected
+      A          old              8       0           8          0
+      A          new              8       0           2          0
+      total      old              8       0           8          0
+      total      new              8       0           2          0
+
+      box    writer  sacrificed
+      vega   old              8
+      vega   new              0
+      deneb  old              0
+      deneb  new              2
+
+      """
+    expect run_command("compare camera list") == CommandResult { stdout }
+  })
+}
+
+const a_is_crowded = "8 rectangles can't mask every bad pixel and spare the protected areas in: A"
+
+test "compare has only the old writer's rows for boxes when the new one refuses" with scenarios {
+  with_tool(() => {
+    write_row_of_nine("guide vega 1 40-49 4-6\nprotect 0-49 5")
+    stdout = """
+      amplifier  writer  rectangles  missed  sacrificed  protected
+      A          old              8       0           8          8
+      total      old              8       0           8          8
+
+      box   writer  sacrificed
+      vega  old              4
+
+      """
+    expect run_command("compare camera list")
+      == CommandResult { ..failure(1, a_is_crowded), stdout }
+  })
+}
+
 test "a box may span a gap, and reach far beyond the sensor" with scenarios {
   with_tool(() => {
     write_row_of_nine("guide sky 65535 0-65535 0-65535\nbad 65535 65535")
@@ -367,12 +407,18 @@ test "the boxes' rows are the model's, with what the old reader finds in the fil
     write_inputs(camera, defects)
     written = printed_rows(run_command("write camera list -o out").stdout)
     mask = Mask.load(camera, read_file_bytes("out") else panic("write saved nothing"))
+    compared = printed_rows(run_command("compare camera list").stdout)
+    old_mask = Mask.load(camera, Legacy.write(camera, defects.bad))
     for index, (box, is_kept) in verdicts {
       bad = pixels(defects.bad).intersection(pixels([box.area])).size
       sacrificed = pixel_counts(mask, box.area, defects).1
       state = if is_kept { "kept" } else { "dropped" }
       expect written.last_items(verdicts.size)[index]
         == "{box.name} {box.rank} {state} {bad} {sacrificed}"
+      expect compared.last_items(2 * (verdicts.size - index))[..2] == [
+        "{box.name} old {pixel_counts(old_mask, box.area, defects).1}",
+        "{box.name} new {sacrificed}",
+      ]
 
       // A dropped box that lost nothing could have been kept.
       expect is_kept == (sacrificed == 0)

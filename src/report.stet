@@ -105,3 +105,17 @@ pub fn comparison(old_findings: [Finding], new_findings: [Finding]?) -> Text {
   if new_findings is some(new) { rows.push(comparison_row("total", "new", new)) }
   unicode.format_table(rows, [:left, :left, :right, :right, :right, :right])
 }
+
+// Returns what follows the comparison: a blank line and a table, or nothing if there are no boxes.
+pub fn box_comparison(old_counts: [BoxCount], new_counts: [BoxCount]?) -> Text {
+  if old_counts.is_empty() { return "" }
+
+  var rows: List<List<Text>> = [["box", "writer", "sacrificed"]]
+  for index, count in old_counts {
+    name = count.box.name
+    rows.push([name, "old", "{count.sacrificed}"])
+    if new_counts is some(new) { rows.push([name, "new", "{new[index].sacrificed}"]) }
+  }
+
+  "\n{unicode.format_table(rows, [:left, :left, :right])}"
+}
