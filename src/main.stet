@@ -1,10 +1,10 @@
-// badpix write CAMERA DEFECTS --out FILE
+// badpix write CAMERA DEFECTS --out FILE [--need N]
 // badpix compare CAMERA DEFECTS
 import cli
 import io
 import system
 import ./audit { BoxCount, Finding }
-import ./boxes { Plan }
+import ./boxes { Plan, Verdict }
 import ./camera { Camera, are_described_by }
 import ./defect_file { slots_per_amplifier }
 import ./defects { Defects }
@@ -36,15 +36,19 @@ type Command =
   // compare the old and new writers, and save nothing
   | compare(camera: cli.File, defects: cli.File)
 
+// This stays as its digits, since it may be too large for an Int.
+type WholeNumber = Text where it.bytes.parse_size_clamped() is not none, "has to be a whole number"
+
 data Output {
-  out: cli.File,  // the defect file to create or replace
+  out: cli.File,            // the defect file to create or replace
+  need: WholeNumber = "0",  // save nothing unless N guide boxes are kept
 }
 
 Command is cli.Cli
-Output is cli.Cli { out as "-o --out FILE" }
+Output is cli.Cli { out as "-o --out FILE", need as "--need N" }
 
 // Each case holds the message for the user.
-type Failure = too_few_slots(Text) | invalid_input(Text) | write_failed(Text)
+type Failure = too_few_slots(Text) | invalid_input(Text) | write_failed(Text) | too_few_boxes(Text)
 
 // These are what the two files said.
 spec fn were_read(
@@ -119,13 +123,22 @@ fn refuse_to_overwrite(input: cli.File, out: cli.File) {
   if is_input { fail Failure.invalid_input("--out would overwrite {input}") }
 }
 
+fn refuse_too_few_boxes(verdicts: [Verdict], need: WholeNumber) {
+  kept = verdicts.count(verdict => verdict.is_kept)
+  if need.parse_digits(10) is some(needed) and kept >= needed { return }
+
+  dropped = verdicts.filter(verdict => not verdict.is_kept).map(verdict => verdict.box.name)
+  detail = if dropped.is_empty() { "no box was dropped" } else { "dropped: {dropped.join(", ")}" }
+  fail Failure.too_few_boxes("too few guide boxes: {kept} kept, {need} needed; {detail}")
+}
+
 fn print(text: Str) {
   claim if succeeds { io.printed() == text.bytes }
 
   io.write_stdout(text) catch e { fail Failure.write_failed("the report is incomplete: {e}") }
 }
 
-fn write(camera_file: cli.File, defects_file: cli.File, out: cli.File) {
+fn write(camera_file: cli.File, defects_file: cli.File, out: cli.File, need: WholeNumber) {
   // The report is about the file that was saved.
   claim before print(text) {
     any audit.verify(camera, defects, file) returned findings {
@@ -147,6 +160,7 @@ fn write(camera_file: cli.File, defects_file: cli.File, out: cli.File) {
   refuse_to_overwrite(defects_file, out)
 
   plan = make_plan(camera, defects)
+  refuse_too_few_boxes(plan.verdicts, need)
   findings = verify(camera, defects, plan.file)
   counts = verify_boxes(camera, defects, plan)
   io.save(out.path(), plan.file) catch e { fail Failure.write_failed("{e.unquoted()}") }
@@ -177,7 +191,7 @@ fn compare(camera_file: cli.File, defects_file: cli.File) {
 
 fn run(command: Command) {
   match command {
-    :write(camera, defects, output) => write(camera, defects, output.out)
+    :write(camera, defects, output) => write(camera, defects, output.out, output.need)
     :compare(camera, defects) => compare(camera, defects)
   }
 }
@@ -199,6 +213,7 @@ fn main() -> u8 {
       :too_few_slots(message) => report_error(1, message)
       :invalid_input(message) => report_error(2, message)
       :write_failed(message) => report_error(3, message)
+      :too_few_boxes(message) => report_error(4, message)
     }
   }
 

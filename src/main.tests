@@ -267,7 +267,7 @@ test "write says which boxes it kept, and gives a turn to those after a dropped 
       altair    10  kept       0           0
 
       """
-    expect run_command("write camera list -o out") == CommandResult { stdout }
+    expect run_command("write camera list -o out --need 2") == CommandResult { stdout }
   })
 }
 
@@ -423,5 +423,60 @@ test "the boxes' rows are the model's, with what the old reader finds in the fil
       // A dropped box that lost nothing could have been kept.
       expect is_kept == (sacrificed == 0)
     }
+  })
+}
+
+test "too few kept boxes leave the last file alone" with scenarios {
+  need = each("3", "65536", "99999999999999999999999")
+  with_tool(() => {
+    write_row_of_nine("guide all 20 0-49 0-9\n{three_stars}")
+    expect run_command("write camera list -o out --need {need}")
+      == failure(4, "too few guide boxes: 2 kept, {need} needed; dropped: deneb, all")
+    write_row_of_nine(three_stars)
+    expect run_command("write camera list -o out --need {need}")
+      == failure(4, "too few guide boxes: 2 kept, {need} needed; dropped: deneb")
+    expect read_file("out") == "last night's"
+  })
+}
+
+test "a list with no boxes keeps none" with scenarios {
+  with_tool(() => {
+    expect run_command("write camera list -o out --need 1")
+      == failure(4, "too few guide boxes: 0 kept, 1 needed; no box was dropped")
+    expect run_command("write camera list -o out --need 0").exit_code == 0
+  })
+}
+
+test "a need that's met changes nothing" with scenarios {
+  need = each("0", "1", "002")
+  with_tool(() => {
+    write_row_of_nine(three_stars)
+    expect run_command("write camera list -o out --need {need}")
+      == run_command("write camera list -o plain")
+    expect read_file_bytes("out") == read_file_bytes("plain")
+  })
+}
+
+test "a need has to be a whole number" with scenarios {
+  with_tool(() => {
+    for need in ["", "-1", "-0", "+1", "1.0", "1e1", "1_0", "0x1", "two"] {
+      refused = run_command("write camera list -o out --need={need}")
+      expect refused.exit_code == 2 and refused.stderr.contains("has to be a whole number")
+    }
+
+    expect read_file("out") == "last night's"
+  })
+}
+
+test "a refusal or a mistake comes before too few boxes" with scenarios {
+  with_tool(() => {
+    write_row_of_nine("{three_stars}\nprotect 0-49 5")
+    expect run_command("write camera list -o out --need 9") == failure(1, a_is_crowded)
+    write_row_of_nine(three_stars)
+    expect run_command("write camera list -o list --need 9")
+      == failure(2, "--out would overwrite list")
+    write_row_of_nine("guide vega")
+    expect run_command("write camera list -o out --need 9")
+      == failure(2, "list:1: expected: guide NAME RANK X Y")
   })
 }
