@@ -34,3 +34,33 @@ awk 'BEGIN {
   print "bad 65281-65535 65533"
 }' > defects
 expect_totals $((255 * 8)) 255
+
+# 16 amplifiers of 512 by 2048, with 200 hot pixels and 12 guide boxes each. This takes a fraction
+# of a second, so the time limit leaves room for a busy machine.
+awk 'BEGIN {
+  for (i = 0; i < 16; i++) print "amplifier A" i, i * 512 "-" i * 512 + 511, "0-2047 lower-right"
+}' > camera
+awk 'function below(n) { seed = seed * 16807 % 2147483647; return seed % n }
+BEGIN {
+  seed = 1
+  for (i = 0; i < 16; i++) {
+    for (j = 0; j < 200; j++) print "bad", i * 512 + below(512), below(2048)
+    for (j = 0; j < 12; j++) {
+      x = i * 512 + below(480)
+      y = below(2016)
+      print "guide g" i "." j, 1 + below(12), x "-" x + 31, y "-" y + 31
+    }
+  }
+}' > defects
+timeout 10 "$PROGRAM" write camera defects --out guider.bpr --need 16 > written
+timeout 10 "$PROGRAM" compare camera defects > compared
+grep -q dropped written
+[ "$(grep -c '^g' written)" -eq 192 ]
+[ "$(grep -c '^g' compared)" -eq 384 ]
+
+# The file is the same with the kept boxes as protected areas, and the dropped ones left out.
+awk 'FILENAME == "written" { state[$1] = $3; next }
+  $1 == "bad"
+  $1 == "guide" && state[$2] == "kept" { print "protect", $4, $5 }' written defects > protected
+"$PROGRAM" write camera protected --out protected.bpr > written
+cmp guider.bpr protected.bpr
