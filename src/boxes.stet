@@ -3,31 +3,119 @@ import ./camera { Camera }
 import ./cover
 import ./defect_file { slots_per_amplifier }
 import ./defects { Defects, GuideBox }
-import ./writer
+import ./file_format { masks }
+import ./geometry { Rect, covers }
+import ./writer { is_crowded, is_fit }
 
 pub data Verdict { box: GuideBox, is_kept: Bool }
 
 // A file, and what became of each box, with the most wanted first.
 pub data Plan { file: List<u8>, verdicts: List<Verdict> }
 
+// The file masks no good pixel in the box.
+spec fn spares(file: [u8], box: GuideBox, camera: Camera, bad: [Rect]) -> Bool {
+  every x: Int, y: Int {
+    if masks(camera, file, x, y) and box.area.has(x, y) { covers(bad, x, y) }
+  }
+}
+
+// The file keeps the rules of SPEC.md, and spares each of these boxes that's kept.
+spec fn honors(file: [u8], verdicts: [Verdict], camera: Camera, defects: Defects) -> Bool {
+  is_fit(file, camera, defects) and every verdict in verdicts {
+    if verdict.is_kept { spares(file, verdict.box, camera, defects.bad) }
+  }
+}
+
+// No file could spare a dropped box along with the protected areas and the boxes kept before it.
+spec fn are_drops_forced(verdicts: [Verdict], camera: Camera, defects: Defects) -> Bool {
+  every index, verdict in verdicts {
+    verdict.is_kept or every file: List<u8> {
+      not (honors(file, verdicts[..index], camera, defects)
+        and spares(file, verdict.box, camera, defects.bad))
+    }
+  }
+}
+
+// Each of the listed boxes is here once, by rank and then by the bytes of its name.
+pub spec fn are_ranked(boxes: [GuideBox], listed: [GuideBox]) -> Bool {
+  is_permutation(boxes, listed) and every index in 1..boxes.size {
+    (earlier, later) = (boxes[index - 1], boxes[index])
+    earlier.rank < later.rank
+      or (earlier.rank == later.rank and earlier.name.bytes <= later.name.bytes)
+  }
+}
+
+pub spec fn Plan.is_right(self, camera: Camera, defects: Defects) -> Bool {
+  are_ranked(@verdicts.map(verdict => verdict.box), defects.boxes)
+    and honors(@file, @verdicts, camera, defects)
+    and if camera.has_no_overlap() { are_drops_forced(@verdicts, camera, defects) }
+}
+
 pub fn ranked(boxes: [GuideBox]) -> List<GuideBox> {
+  claim are_ranked(result, boxes)
+
   boxes.sorted_by(box => (box.rank, box.name[..]))
 }
 
 // Makes the file that the writer would if the kept boxes were protected areas.
 pub fn make_plan(camera: Camera, defects: Defects) -> Plan {
+  claim never panics except ["deep recursion"]
+  claim if succeeds { result.is_right(camera, defects) }
+
+  // Boxes are never the reason for a refusal.
+  claim if fails and camera.has_no_overlap() {
+    every file: List<u8> { not is_fit(file, camera, defects) }
+  }
+
   var verdicts = List<Verdict>(), with_kept = copy defects
-  for box in ranked(defects.boxes) {
+  boxes = ranked(defects.boxes)
+  for index, box in boxes {
+    invariant verdicts.map(verdict => verdict.box) == boxes[..index]
+    invariant with_kept.bad == defects.bad
+    invariant every x: Int, y: Int {
+      covers(with_kept.protected, x, y)
+        == (covers(defects.protected, x, y)
+          or any verdict in verdicts { verdict.is_kept and verdict.box.area.has(x, y) })
+    }
+
+    invariant if camera.has_no_overlap() { are_drops_forced(verdicts, camera, defects) }
+    invariant if is_crowded(camera, with_kept) { is_crowded(camera, defects) }
+
+    prove every file: List<u8> {
+      if honors(file, verdicts, camera, defects) { is_fit(file, camera, with_kept) }
+    }
+
     is_kept = protect_if_possible(edit with_kept, box, camera)
     verdicts.push(Verdict { box, is_kept })
   }
 
+  proof writer.no_file_fits_if_crowded(camera, defects)
   Plan { file: writer.make_file(camera, with_kept), verdicts }
 }
 
 // Each amplifier has its own slots, so only those that the box touches have a say.
 fn protect_if_possible(edit defects: Defects, box: GuideBox, camera: Camera) -> Bool {
+  claim defects.bad == old defects.bad
+  claim defects.protected
+    == if result { old defects.protected + [box.area] } else { old defects.protected }
+  claim if is_crowded(camera, defects) { is_crowded(camera, old defects) }
+  claim if not result and camera.has_no_overlap() {
+    every file: List<u8> {
+      not (is_fit(file, camera, old defects) and spares(file, box, camera, defects.bad))
+    }
+  }
+
   defects.protected.push(box.area)
+  proof writer.no_file_fits_if_crowded(camera, defects)
+  prove every amplifier in camera.amplifiers {
+    every rects: List<Rect> {
+      if not amplifier.area.overlaps(box.area)
+          and cover.keeps_rules(rects, amplifier.area, old defects, slots_per_amplifier) {
+        cover.keeps_rules(rects, amplifier.area, defects, slots_per_amplifier)
+      }
+    }
+  }
+
   fits = camera.amplifiers.all(amplifier => {
     not amplifier.area.overlaps(box.area)
       or cover.can_fit(amplifier.area, defects, slots_per_amplifier)

@@ -42,8 +42,16 @@ fn bad_and_obstacles(area: Rect, defects: Defects) -> (List<Rect>, List<Rect>) {
 
 // Says whether `choose` would succeed, without the work of sparing good pixels.
 pub fn can_fit(area: Rect, defects: Defects, limit: Size) -> Bool {
+  claim result == not is_hopeless(area, defects, limit)
+
   (bad, obstacles) = bad_and_obstacles(area, defects)
-  zones.find(bad, obstacles, limit) is not none
+  prove every rects: List<Rect> {
+    if keeps_rules(rects, area, defects, limit) { zones.is_solution(rects, bad, obstacles, limit) }
+  }
+
+  found = zones.find(bad, obstacles, limit)
+  prove if found is some(rects) { keeps_rules(rects, area, defects, limit) }
+  found is not none
 }
 
 // Returns at most `limit` rectangles within `area` that mask its bad pixels and none of its

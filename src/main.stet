@@ -27,6 +27,21 @@ claim before io.save(path, saved) {
   }
 }
 
+// What's saved spares each box that's kept, no box was dropped that needn't be, and at least as
+// many are kept as the command line asked for. The boxes have passed their check through the old
+// reader.
+claim before io.save(_, saved) {
+  any cli.read<Command>(_, _, _, _, _) returned command {
+    command is :write(camera_file, defects_file, output)
+      and any audit.verify_boxes(camera, defects, plan) returned _ {
+        plan.file == saved
+          and were_read(camera, defects, camera_file, defects_file)
+          and plan.is_right(camera, defects)
+          and plan.verdicts.count(verdict => verdict.is_kept) >= value_of_digits(output.need, 10)
+      }
+  }
+}
+
 claim never uses files except [files.read, io.save]
 
 // Writes the files that tell the guiding software which pixels to ignore.

@@ -39,9 +39,16 @@ spec fn spares_protected_pixels(file: [u8], camera: Camera, defects: Defects) ->
   }
 }
 
+pub spec fn is_crowded(camera: Camera, defects: Defects) -> Bool {
+  any amplifier in camera.amplifiers {
+    cover.is_hopeless(amplifier.area, defects, slots_per_amplifier)
+  }
+}
+
 pub fn make_file(camera: Camera, defects: Defects) -> List<u8> {
   claim never panics except ["deep recursion"]
   claim if succeeds { is_fit(result, camera, defects) }
+  claim if fails { is_crowded(camera, defects) }
   claim if fails and camera.has_no_overlap() {
     every file: List<u8> { not is_fit(file, camera, defects) }
   }
@@ -54,17 +61,7 @@ pub fn make_file(camera: Camera, defects: Defects) -> List<u8> {
       }
     }
 
-    invariant if not crowded.is_empty() and camera.has_no_overlap() {
-      every file: List<u8> { not is_fit(file, camera, defects) }
-    }
-
-    prove every file: List<u8> {
-      if is_fit(file, camera, defects) and camera.has_no_overlap() {
-        not cover.is_hopeless(amplifier.area, defects, slots_per_amplifier)
-      }
-    } by {
-      fit_file_has_a_cover(file, camera, defects, index)
-    }
+    invariant if not crowded.is_empty() { is_crowded(camera, defects) }
 
     match cover.choose(amplifier.area, defects, slots_per_amplifier) {
       some(rects) => tables.push(rects.sorted())
@@ -72,6 +69,7 @@ pub fn make_file(camera: Camera, defects: Defects) -> List<u8> {
     }
   }
 
+  proof no_file_fits_if_crowded(camera, defects)
   if not crowded.is_empty() { fail TooFewSlots { amplifiers: crowded } }
   defect_file.encode(camera, tables)
 }

@@ -50,3 +50,19 @@ proof fn fit_file_has_a_cover(file: [u8], camera: Camera, defects: Defects, inde
 
   prove cover.keeps_rules(rects, amplifier.area, defects, slots_per_amplifier)
 }
+
+pub proof fn no_file_fits_if_crowded(camera: Camera, defects: Defects) {
+  claim if is_crowded(camera, defects) and camera.has_no_overlap() {
+    every file: List<u8> { not is_fit(file, camera, defects) }
+  }
+
+  prove every file: List<u8>, index: Size {
+    if index < camera.amplifiers.size
+        and is_fit(file, camera, defects)
+        and camera.has_no_overlap() {
+      not cover.is_hopeless(camera.amplifiers[index].area, defects, slots_per_amplifier)
+    }
+  } by {
+    fit_file_has_a_cover(file, camera, defects, index)
+  }
+}
