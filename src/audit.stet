@@ -2,9 +2,9 @@
 import ./boxes { Plan }
 import ./camera { Amplifier, Camera }
 import ./defects { Defects, GuideBox }
-import ./geometry { Rect }
+import ./geometry { Rect, covers }
 import ./legacy { Mask }
-import ./tally { Tally, Window, count_bad, count_sacrificed, is_harmless, shows }
+import ./tally { Tally, Window, count_bad, count_on, count_sacrificed, is_harmless, shows }
 
 // One of a file's rectangles, and the number of good pixels under it.
 pub data Slot { own: Rect, on_sensor: Rect, sacrificed: Int }
@@ -140,10 +140,35 @@ pub fn total(findings: [Finding]) -> Tally {
   sum
 }
 
+// There are no pixels in a gap between amplifiers, or beyond the sensor.
+spec fn BoxCount.is_exact(self, amplifiers: [Amplifier], masked: [Rect], bad: [Rect]) -> Bool {
+  @bad == count_on(amplifiers, @box.area, (x, y) => covers(bad, x, y))
+    and @sacrificed
+      == count_on(amplifiers, @box.area, (x, y) => covers(masked, x, y) and not covers(bad, x, y))
+}
+
+// The counts are true of whichever pixels the old reader showed.
+spec fn BoxCount.is_faithful(self, camera: Camera, defects: Defects) -> Bool {
+  every masked: List<Rect> {
+    if reader_showed(masked) and camera.has_no_overlap() {
+      @is_exact(camera.amplifiers, masked, defects.bad)
+    }
+  }
+}
+
 // A box may reach far beyond the sensor, so this reads only its parts that are on an amplifier.
 fn count_box(mask: Mask, box: GuideBox, camera: Camera, defects: Defects) -> BoxCount {
+  claim result.box == box and result.is_faithful(camera, defects)
+
   var count = BoxCount { box }
-  for amplifier in camera.amplifiers {
+  for index, amplifier in camera.amplifiers {
+    invariant every masked: List<Rect> {
+      if reader_showed(masked) and camera.has_no_overlap() {
+        count.is_exact(camera.amplifiers[..index], masked, defects.bad)
+      }
+    }
+
+    proof tally.count_by_amplifier(box.area, camera, index, defects.bad)
     part = amplifier.area.intersection(box.area) else continue
     count.bad += count_bad(part, defects)
     count.sacrificed += tally_area(mask, part, defects).sacrificed
@@ -154,6 +179,15 @@ fn count_box(mask: Mask, box: GuideBox, camera: Camera, defects: Defects) -> Box
 
 // Returns a count for each box, with the most wanted first.
 pub fn read_back_boxes(camera: Camera, defects: Defects, file: [u8]) -> List<BoxCount> {
+  claim before Mask.load(layout, loaded) { layout == camera and loaded == file }
+  claim if succeeds {
+    result.map(count => count.box) == boxes.ranked(defects.boxes)
+  }
+
+  claim if succeeds {
+    every count in result { count.is_faithful(camera, defects) }
+  }
+
   mask = Mask.load(camera, file) catch e { fail Fault.unreadable(e.message) }
   var counts = List<BoxCount>()
   for box in boxes.ranked(defects.boxes) { counts.push(count_box(mask, box, camera, defects)) }
@@ -162,6 +196,17 @@ pub fn read_back_boxes(camera: Camera, defects: Defects, file: [u8]) -> List<Box
 
 // Like `read_back_boxes`, but fails unless the plan's file spares the boxes that it keeps.
 pub fn verify_boxes(camera: Camera, defects: Defects, plan: Plan) -> List<BoxCount> {
+  proved require plan.has_boxes_of(defects)
+  claim before Mask.load(layout, loaded) { layout == camera and loaded == plan.file }
+  claim if succeeds {
+    result.size == plan.verdicts.size and every index, count in result {
+      verdict = plan.verdicts[index]
+      count.box == verdict.box
+        and count.is_faithful(camera, defects)
+        and if verdict.is_kept { count.sacrificed == 0 }
+    }
+  }
+
   counts = read_back_boxes(camera, defects, plan.file)
   for index, verdict in plan.verdicts {
     if verdict.is_kept and counts[index].sacrificed != 0 { fail Fault.masks_kept_box }

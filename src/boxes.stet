@@ -37,7 +37,7 @@ spec fn are_drops_forced(verdicts: [Verdict], camera: Camera, defects: Defects) 
 }
 
 // Each of the listed boxes is here once, by rank and then by the bytes of its name.
-pub spec fn are_ranked(boxes: [GuideBox], listed: [GuideBox]) -> Bool {
+spec fn are_ranked(boxes: [GuideBox], listed: [GuideBox]) -> Bool {
   is_permutation(boxes, listed) and every index in 1..boxes.size {
     (earlier, later) = (boxes[index - 1], boxes[index])
     earlier.rank < later.rank
@@ -51,6 +51,11 @@ pub spec fn Plan.is_right(self, camera: Camera, defects: Defects) -> Bool {
     and if camera.has_no_overlap() { are_drops_forced(@verdicts, camera, defects) }
 }
 
+// The verdicts line up with any other list that's made from `ranked`.
+pub spec fn Plan.has_boxes_of(self, defects: Defects) -> Bool {
+  @verdicts.map(verdict => verdict.box) == ranked(defects.boxes)
+}
+
 pub fn ranked(boxes: [GuideBox]) -> List<GuideBox> {
   claim are_ranked(result, boxes)
 
@@ -60,7 +65,9 @@ pub fn ranked(boxes: [GuideBox]) -> List<GuideBox> {
 // Makes the file that the writer would if the kept boxes were protected areas.
 pub fn make_plan(camera: Camera, defects: Defects) -> Plan {
   claim never panics except ["deep recursion"]
-  claim if succeeds { result.is_right(camera, defects) }
+  claim if succeeds {
+    result.is_right(camera, defects) and result.has_boxes_of(defects)
+  }
 
   // Boxes are never the reason for a refusal.
   claim if fails and camera.has_no_overlap() {

@@ -125,6 +125,8 @@ fn verify(camera: Camera, defects: Defects, file: [u8]) -> List<Finding> {
 }
 
 fn verify_boxes(camera: Camera, defects: Defects, plan: Plan) -> List<BoxCount> {
+  proved require plan.has_boxes_of(defects)
+
   audit.verify_boxes(camera, defects, plan) catch fault {
     panic("the new writer's file is wrong: {fault}")
   }
@@ -163,6 +165,7 @@ fn write(camera_file: cli.File, defects_file: cli.File, out: cli.File, need: Who
           same_camera == camera
             and same_defects == defects
             and plan.file == file
+            and plan.is_right(camera, defects)
             and text == report.written(findings, plan.verdicts, counts)
         }
     }

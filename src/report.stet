@@ -60,6 +60,16 @@ pub fn sacrifices(findings: [Finding]) -> Text {
 }
 
 fn verdict_rows(verdicts: [Verdict], counts: [BoxCount]) -> List<List<Text>> {
+  claim result.size == verdicts.size + 1 and every row in result { row.size == 5 }
+  claim result[0][3] == "bad" and result[0][4] == "sacrificed"
+  claim every index, verdict in verdicts {
+    row = result[index + 1]
+    row[0] == verdict.box.name
+      and row[2] == (if verdict.is_kept { "kept" } else { "dropped" })
+      and row[3] == signed_decimal(counts[index].bad)
+      and row[4] == signed_decimal(counts[index].sacrificed)
+  }
+
   var rows: List<List<Text>> = [["box", "rank", "state", "bad", "sacrificed"]]
   for index, verdict in verdicts {
     count = counts[index]
@@ -72,6 +82,19 @@ fn verdict_rows(verdicts: [Verdict], counts: [BoxCount]) -> List<List<Text>> {
 
 // Adds a table of the boxes, if there are any, to the report of what was sacrificed.
 pub fn written(findings: [Finding], verdicts: [Verdict], counts: [BoxCount]) -> Text {
+  claim result.starts_with(sacrifices(findings))
+  claim if verdicts.is_empty() {
+    result == sacrifices(findings)
+  } else {
+    result.ends_with(unicode.format_table(verdict_rows(verdicts, counts), [
+      :left,
+      :right,
+      :left,
+      :right,
+      :right,
+    ]))
+  }
+
   if verdicts.is_empty() { return sacrifices(findings) }
   box_table =
     unicode.format_table(verdict_rows(verdicts, counts), [:left, :right, :left, :right, :right])

@@ -1,4 +1,7 @@
 // Counts, pixel by pixel, what a mask gets wrong. It shares no code with the choice of rectangles.
+part proofs/tally
+
+import ./camera { Amplifier, Camera }
 import ./defects { Defects }
 import ./geometry { Rect, covers }
 
@@ -42,6 +45,15 @@ spec fn count_in_row(area: Rect, y: Int, test: fn(Int, Int) -> Bool) -> Int {
 
 spec fn count_pixels(area: Rect, test: fn(Int, Int) -> Bool) -> Int {
   range_list(area.bottom, area.top + 1).sum(y => count_in_row(area, y, test))
+}
+
+spec fn is_on(amplifiers: [Amplifier], x: Int, y: Int) -> Bool {
+  any amplifier in amplifiers { amplifier.area.has(x, y) }
+}
+
+// Counts only where the area is on one of these amplifiers.
+pub spec fn count_on(amplifiers: [Amplifier], area: Rect, test: fn(Int, Int) -> Bool) -> Int {
+  count_pixels(area, (x, y) => is_on(amplifiers, x, y) and test(x, y))
 }
 
 // These are the counts for all of `area`, if the masked pixels are those in `masked`.
@@ -171,9 +183,16 @@ fn touching(area: Rect, rects: [Rect]) -> List<Rect> {
 }
 
 pub fn count_bad(area: Rect, defects: Defects) -> Int {
+  claim result == count_pixels(area, (x, y) => covers(defects.bad, x, y))
+
   nearby = touching(area, defects.bad)
   var count = 0
   for row in area.bottom..area.top + 1 {
+    invariant count == range_list(area.bottom, row)
+      .sum(y => count_in_row(area, y, (x, at) => covers(defects.bad, x, at)))
+
+    prove paint_row(area, row, nearby)
+      == range_list(area.left, area.right + 1).map(x => covers(defects.bad, x, row))
     count += paint_row(area, row, nearby).count(is_bad => is_bad)
   }
 
