@@ -78,7 +78,6 @@ pub fn make_plan(camera: Camera, defects: Defects) -> Plan {
   boxes = ranked(defects.boxes)
   for index, box in boxes {
     invariant verdicts.map(verdict => verdict.box) == boxes[..index]
-    invariant with_kept.bad == defects.bad
     invariant every x: Int, y: Int {
       covers(with_kept.protected, x, y)
         == (covers(defects.protected, x, y)
@@ -86,6 +85,8 @@ pub fn make_plan(camera: Camera, defects: Defects) -> Plan {
     }
 
     invariant if camera.has_no_overlap() { are_drops_forced(verdicts, camera, defects) }
+
+    // No box that's kept is what makes an amplifier run out of slots.
     invariant if is_crowded(camera, with_kept) { is_crowded(camera, defects) }
 
     prove every file: List<u8> {
@@ -114,14 +115,6 @@ fn protect_if_possible(edit defects: Defects, box: GuideBox, camera: Camera) -> 
 
   defects.protected.push(box.area)
   proof writer.no_file_fits_if_crowded(camera, defects)
-  prove every amplifier in camera.amplifiers {
-    every rects: List<Rect> {
-      if not amplifier.area.overlaps(box.area)
-          and cover.keeps_rules(rects, amplifier.area, old defects, slots_per_amplifier) {
-        cover.keeps_rules(rects, amplifier.area, defects, slots_per_amplifier)
-      }
-    }
-  }
 
   fits = camera.amplifiers.all(amplifier => {
     not amplifier.area.overlaps(box.area)

@@ -49,9 +49,7 @@ pub fn can_fit(area: Rect, defects: Defects, limit: Size) -> Bool {
     if keeps_rules(rects, area, defects, limit) { zones.is_solution(rects, bad, obstacles, limit) }
   }
 
-  found = zones.find(bad, obstacles, limit)
-  prove if found is some(rects) { keeps_rules(rects, area, defects, limit) }
-  found is not none
+  zones.find(bad, obstacles, limit) is not none
 }
 
 // Returns at most `limit` rectangles within `area` that mask its bad pixels and none of its

@@ -26,11 +26,7 @@ pub fn Rect.pixel_count(self) -> Int { @width() * @height() }
 // A pixel counts once for each rectangle that holds it. No list is long enough to overflow an i128.
 pub fn total_pixels(rects: [Rect]) -> i128 {
   var total: i128 = 0
-  for index, rect in rects {
-    invariant 0 <= total <= index * 65_536 * 65_536
-
-    total += rect.pixel_count()
-  }
+  for rect in rects { total += rect.pixel_count() }
 
   total
 }

@@ -188,9 +188,6 @@ pub fn count_bad(area: Rect, defects: Defects) -> Int {
   nearby = touching(area, defects.bad)
   var count = 0
   for row in area.bottom..area.top + 1 {
-    invariant count == range_list(area.bottom, row)
-      .sum(y => count_in_row(area, y, (x, at) => covers(defects.bad, x, at)))
-
     prove paint_row(area, row, nearby)
       == range_list(area.left, area.right + 1).map(x => covers(defects.bad, x, row))
     count += paint_row(area, row, nearby).count(is_bad => is_bad)

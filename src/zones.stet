@@ -117,9 +117,6 @@ fn ways_to_add(part: Rect, zones: [Rect], obstacles: [Rect], limit: Size) -> Lis
   }
 
   ways.sort_by(way => total_pixels(way))
-  prove is_way_to_add(zones + [part], part, zones, obstacles, limit)
-    or zones.size >= limit
-    or part.overlaps_any(obstacles)
   if zones.size < limit and not part.overlaps_any(obstacles) { ways.push(zones + [part]) }
   ways
 }

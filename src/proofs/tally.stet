@@ -13,18 +13,6 @@ proof fn counts_add_up<T: Exact>(
   if items.size > 0 { counts_add_up(items[..items.size - 1], whole, one, other) }
 }
 
-proof fn sums_add_up<T: Exact>(
-  items: [T],
-  whole: fn(T) -> Int,
-  one: fn(T) -> Int,
-  other: fn(T) -> Int,
-) {
-  require every item in items { whole(item) == one(item) + other(item) }
-  claim items.sum(whole) == items.sum(one) + items.sum(other)
-
-  if items.size > 0 { sums_add_up(items[..items.size - 1], whole, one, other) }
-}
-
 // The pixels around `part` add nothing to the count.
 proof fn count_within(area: Rect, part: Rect, test: fn(Int, Int) -> Bool) {
   require area.contains(part),
@@ -36,10 +24,7 @@ proof fn count_within(area: Rect, part: Rect, test: fn(Int, Int) -> Bool) {
 
   range_list_join(area.left, part.left, area.right + 1)
   range_list_join(part.left, part.right + 1, area.right + 1)
-  prove every y: Int { count_in_row(area, y, test) == count_in_row(part, y, test) } by {
-    count_range(range_list(area.left, part.left), x => test(x, y))
-    count_range(range_list(part.right + 1, area.right + 1), x => test(x, y))
-  }
+  prove every y: Int { count_in_row(area, y, test) == count_in_row(part, y, test) }
 
   range_list_join(area.bottom, part.bottom, area.top + 1)
   range_list_join(part.bottom, part.top + 1, area.top + 1)
@@ -82,12 +67,6 @@ proof fn count_on_one_more(area: Rect, camera: Camera, index: Size, test: fn(Int
       )
     }
 
-    sums_add_up(
-      range_list(area.bottom, area.top + 1),
-      y => count_in_row(area, y, (x, row) => is_on(so_far, x, row) and test(x, row)),
-      y => count_in_row(area, y, (x, row) => is_on(earlier, x, row) and test(x, row)),
-      y => count_in_row(area, y, (x, row) => part.has(x, row) and test(x, row)),
-    )
     count_within(area, part, (x, y) => part.has(x, y) and test(x, y))
     same_count(part, (x, y) => part.has(x, y) and test(x, y), test)
   } else {

@@ -80,6 +80,8 @@ proof fn cannot_reach(
       moved =
         solution[..zones.size] + [solution[at]] + solution[zones.size..at] + solution[at + 1..]
       prove is_solution(moved, bad, obstacles, limit)
+
+      // The way that gives the pixel a zone of its own leads to the reordered solution.
       prove can_grow_into(zones + [pixel], moved)
     }
   }
