@@ -25,7 +25,8 @@ that each missed, the good ones that it sacrificed, and how many of those were p
 
 The exit code is 1 if an amplifier's bad pixels can't be covered without masking a protected good
 one. The last file is then left as it was, so shrink a protected area and try again. It's 2 for a
-mistake in the input, and 3 if the file or the report couldn't be written.
+mistake in the input, 3 if the file or the report couldn't be written, and 4 if fewer guide boxes
+were kept than `--need` asks for.
 
 ## The inputs
 
@@ -44,39 +45,92 @@ The defect list has lines `bad X Y` and `protect X Y`. A bad pixel is masked eve
     bad 700 300-1023
     protect 200-263 200-263
 
+## Guide boxes
+
+If you have more possible guide stars than you need, give each a line `guide NAME RANK X Y` in the
+defect list. NAME is one word that no other box has, and RANK goes from 1, the most wanted, to 65535.
+Like a protected area, a box has to touch an amplifier, and may span several or overlap anything.
+
+badpix takes the boxes by rank, and ties by the bytes of their names, so `g10` comes before `g9`. It
+keeps a box if any file could spare its good pixels along with the protected areas and the boxes
+kept so far. Otherwise it drops the whole box, and goes on to the next. The file is the one that
+you'd get with `protect` lines for the kept boxes. Bad pixels in a box are still masked, and boxes
+never cause exit code 1.
+
+On a camera with just `amplifier A 0-49 0-9 lower-left`, two of these nine pixels have to be joined:
+
+    guide vega   1  0-14  4-6
+    guide deneb  2  14-44 4-6
+    guide altair 10 15-19 4-6
+    bad 0 5
+    bad 2 5
+    bad 5 5
+    bad 9 5
+    bad 14 5
+    bad 20 5
+    bad 27 5
+    bad 35 5
+    bad 44 5
+
+So `write` can't spare both vega and deneb, and its report ends with:
+
+    box     rank  state    bad  sacrificed
+    vega       1  kept       5           0
+    deneb      2  dropped    5           6
+    altair    10  kept       0           0
+
+`bad` counts the box's bad pixels, and `sacrificed` its good ones that the file masks. A pixel counts
+once in each box that holds it. `compare` ends with what each writer sacrificed in each box. The old
+writer ignores boxes, and the `protected` column counts only `protect` areas.
+
+For an unattended run, give `write` the option `--need N`. If fewer than N boxes are kept, it leaves
+the last file as it was, prints no report and exits with 4. N never changes which boxes are kept, and
+exit codes 1 and 2 come first. With `--need 3`, the list above gives:
+
+    badpix: too few guide boxes: 2 kept, 3 needed; dropped: deneb
+
 ## How far to trust it
 
 **Proved**
 - If the inputs are accepted, no line of them is dropped or misread, and nothing is added. A line
-  here ends at LF or CR LF. No two amplifiers overlap, and every bad pixel is on one.
+  here ends at LF or CR LF. No two amplifiers overlap, every bad pixel is on one, and no two boxes
+  share a name.
 - `write` saves only to `--out`, and only a file that's right for the camera and the list that you
   named. It masks every bad pixel, crosses no amplifier's boundary, and masks no good pixel in a
   protected area. `compare` never saves.
 - badpix reports an error with exit code 1 only if no file at all could keep those three rules, for
   the camera and the list that you named. Where one could, the writer makes one, and doesn't give up
   with a panic. Nothing in the writer can overflow, including the search behind a refusal.
-- The `sacrificed` column that `write` prints is exact, for each whole amplifier and in total. It
-  counts what the old reader masked when it loaded the bytes that were saved. The counts behind
-  `good pixels` and `compare` are exact too, for the file, camera and list that they're given.
+- `write` shows every box once, by rank and name. The saved file masks no good pixel in a box that's
+  shown as kept. A box is shown as dropped only if no file could spare it along with the protected
+  areas and the boxes kept before it.
+- Nothing is saved if fewer boxes are kept than `--need` asks for.
+- The `sacrificed` columns that `write` prints are exact, for each whole amplifier, in total and for
+  each box, and so is each box's `bad`. They count what the old reader masked when it loaded the bytes
+  that were saved. The counts behind `good pixels` and `compare` are exact too, for the file, camera
+  and list that they're given.
 
 **Where the proofs stop**
 - Nothing is proved about the C code. What a file masks is taken from src/file_format.stet, which
   restates legacy/bpr.h. The counts suppose that the old reader gives one answer for each pixel.
 - They don't say that a run ends, how long it takes, or that memory and the stack suffice.
 
-**Checked on every run,** pixel by pixel, through the old reader: the same three rules. It's proved
-that nothing is saved unless those bytes passed, with that camera and list. So if the reader ever
-disagreed with the format in a way that broke a rule, the program would panic and save nothing.
+**Checked on every run,** pixel by pixel, through the old reader: the same three rules, and that kept
+boxes lose no good pixel. It's proved that nothing is saved unless those bytes passed, with that
+camera and list. So if the reader ever disagreed with the format in a way that broke a rule, the
+program would panic and save nothing.
 
 **Only tested**
 - The C code, and that the old reader loads and masks as src/file_format.stet says.
 - That inputs without a mistake are accepted, and that any other kind of line break is refused, so
   that a comment can't hide a line.
 - The messages and the other exit codes, and which amplifiers a refusal names.
+- That a `--need` that's met changes nothing, that the file is byte for byte the one for `protect`
+  lines, and that the order of the lines doesn't change it.
 - That lists with round or slanted shapes, or with huge ranges, get their answer promptly. The search
-  behind a refusal is exhaustive, so some other list could still be slow.
-- Laying out the tables, and filling in the list of rectangles, the `rectangles` column and all of
-  `compare`'s table.
+  behind a refusal or a dropped box is exhaustive, so some other list could still be slow.
+- Laying out the tables, and filling in the list of rectangles, the `rectangles` and `rank` columns
+  and all of `compare`'s tables.
 - That few good pixels are sacrificed. On fixed samples, lists of 13 pixels lose at most 1% more in
   all than the best files would, and eight patches of hot pixels lose no more than a rectangle for
   each. Scattered lists of 20 to 500 pixels are only kept from getting more than 1% worse. No test
@@ -87,3 +141,8 @@ The merging is a heuristic, so a file may sacrifice more than the fewest pixels 
 lists more than the old writer's would. With 10,000 scattered defects on one amplifier a run takes
 under a second, and with 100,000 about six. It needs about a byte of memory for each pixel of the
 largest amplifier.
+
+Sixteen amplifiers of 512 by 2048, with 200 hot pixels and 12 boxes each, take about a quarter of a
+second, or three if many boxes span the whole sensor. Each box costs a search of the amplifiers that it
+touches, among all the boxes kept there so far. So 500 boxes on each take about five seconds, and
+4,000 over a minute.
