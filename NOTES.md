@@ -1,5 +1,11 @@
 # Notes
 
+## Open questions
+- Is it right that a margin stops short of protected areas and kept boxes? The ticket stops it only at
+  an amplifier's edges, but masking their good pixels would break rules 3 and 8, and refusing the list
+  or dropping the box would break rules 5 and 7. So part of a rim can stay unmasked, even beside the
+  area, and only the listed rectangle shows it. Should `write` also warn?
+
 ## Rules that must always hold
 1. Every bad pixel that I list is masked when the old reader loads the file.
 2. No rectangle crosses an amplifier's boundary.
@@ -12,6 +18,8 @@
 8. No good pixel is masked in a box shown as kept, and each box's counts are exact.
 9. If fewer boxes are kept than I need, the guider's last file is untouched.
 10. The search behind a refusal never overflows.
+11. A margin never uncovers a pixel that's masked without it.
+12. With no margin, or a margin of 0, my files and reports are as they were before `--margin`.
 
 ## Other rules
 - The format in legacy/bpr.h sets the limits: 8 rectangles for each amplifier, 255 amplifiers, and
@@ -27,6 +35,13 @@
   amplifier's name. A repeated name is reported at its second line.
 - A rank and --need's N are digits alone, like a coordinate: `007` is 7, and `+7` is a mistake. N has
   no upper limit.
+- `--margin N` grows each of the new writer's rectangles, once they're chosen, by N pixels on each side
+  within its amplifier. They keep their order and stay separate. N is digits alone, up to 65535.
+- A margin grows a pixel at a time: left, right, down and up, in sensor coordinates. A side stops
+  where it would mask a good pixel in a protected area or a kept box, and the other sides go on.
+- A margin never changes which boxes are kept, or whether a list is refused.
+- A line with an unknown keyword is told all three forms. A `bad` or `protect` line with the wrong
+  number of words is told just those two.
 - A list with no boxes gets no table of boxes, and keeps 0 of them, so `--need 1` exits with 4.
 - The order of the defect list's lines changes neither the new writer's file nor `write`'s report.
 - `write` refuses an --out that is one of its inputs, and saves the file before it prints the report.
