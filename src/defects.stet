@@ -89,7 +89,8 @@ fn Defects.add_line(edit self, line: Str, sensor: [Rect], edit box_names: Set<Te
       @boxes.push(box)
     }
     ["guide", ..] => fail Problem.not_a_box
-    else => fail Problem.not_a_defect
+    ["bad" | "protect", ..] => fail Problem.not_a_defect
+    else => fail Problem.unknown_keyword
   }
 }
 

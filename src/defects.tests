@@ -19,8 +19,9 @@ test "a list has pixels, ranges and comments" {
 }
 
 test "a mistake in a list is reported with its line" {
-  expect parse("# tonight\n\nhot 1 1") fails InvalidLine { number: 3, problem: :not_a_defect }
+  expect parse("# tonight\n\nhot 1 1") fails InvalidLine { number: 3, problem: :unknown_keyword }
   expect parse("bad 1 1 1") fails InvalidLine { problem: :not_a_defect, .. }
+  expect parse("protect 1") fails InvalidLine { problem: :not_a_defect, .. }
   expect parse("bad 5-4 1") fails InvalidLine { problem: :backward_span, .. }
 }
 

@@ -97,6 +97,14 @@ test "a mistake is reported with its file, and nothing is overwritten" with scen
   })
 }
 
+test "a line with an unknown keyword is told all three" with scenarios {
+  with_tool(() => {
+    write_file("list", "giude vega 1 0-9 0-9\n")
+    expect run_command("write camera list -o out")
+      == failure(2, "list:1: expected: bad X Y, protect X Y, or guide NAME RANK X Y")
+  })
+}
+
 test "whatever fails, the guider has the last file or the new one" with scenarios {
   with_tool(() => check_all_or_nothing("write camera list -o out"))
 }

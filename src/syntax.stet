@@ -3,6 +3,7 @@ import ./geometry { Coordinate, Rect }
 
 pub table Problem       | message: LogLine {
   not_an_amplifier      | "expected: amplifier NAME X Y CORNER"
+  unknown_keyword       | "expected: bad X Y, protect X Y, or guide NAME RANK X Y"
   not_a_defect          | "expected: bad X Y, or protect X Y"
   not_a_box             | "expected: guide NAME RANK X Y"
   bad_rank              | "expected a rank from 1 to 65535"
