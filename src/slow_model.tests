@@ -66,6 +66,28 @@ pub fn verdicts(camera: Camera, defects: Defects) -> List<(GuideBox, Bool)> {
   decided
 }
 
+// Moves each side out by a pixel, `margin` times over, if that adds only allowed pixels.
+pub fn grown(start: Rect, margin: Int, allowed: Set<(Int, Int)>) -> Rect {
+  var left: Int = start.left, right: Int = start.right
+  var bottom: Int = start.bottom, top: Int = start.top
+  for _ in 0..margin {
+    if is_column_clear(left - 1, bottom, top, allowed) { left -= 1 }
+    if is_column_clear(right + 1, bottom, top, allowed) { right += 1 }
+    if is_clear(left, right, bottom - 1, allowed) { bottom -= 1 }
+    if is_clear(left, right, top + 1, allowed) { top += 1 }
+  }
+
+  rect(left, right, bottom, top)
+}
+
+fn is_column_clear(x: Int, bottom: Int, top: Int, allowed: Set<(Int, Int)>) -> Bool {
+  for y in bottom..=top {
+    if not allowed.has((x, y)) { return false }
+  }
+
+  true
+}
+
 // Counts the pixels that are in any of the rectangles, a column at a time.
 pub fn masked_count(rects: [Rect]) -> Int {
   var count = 0

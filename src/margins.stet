@@ -1,0 +1,53 @@
+// Grows a rectangle over the rim of pixels that its defects leak into.
+import ./geometry { Rect }
+
+pub type Margin = Int where 0 <= it <= 65_535
+
+// How far a rectangle has to grow, sideways and up or down, before it touches another.
+fn reach(rect: Rect, other: Rect) -> (Int, Int) {
+  (
+    max(max(other.left - rect.right, rect.left - other.right), 0),
+    max(max(other.bottom - rect.top, rect.bottom - other.top), 0),
+  )
+}
+
+// Says when a growing rectangle would meet this obstacle. Its sides take turns to move by a pixel,
+// left and right before bottom and top.
+fn meeting_time(rect: Rect, obstacle: Rect) -> Int {
+  (sideways, upright) = reach(rect, obstacle)
+  max(2 * sideways, 2 * upright + 1)
+}
+
+// Pulls back the side of `grown` that ran into the obstacle on its way out from `rect`.
+fn stop_short(grown: Rect, obstacle: Rect, rect: Rect) -> Rect {
+  (sideways, upright) = reach(rect, obstacle)
+  if sideways > upright {
+    if obstacle.right < rect.left { return Rect { ..grown, left: obstacle.right + 1 } }
+    Rect { ..grown, right: obstacle.left - 1 }
+  } else {
+    if obstacle.top < rect.bottom { return Rect { ..grown, bottom: obstacle.top + 1 } }
+    Rect { ..grown, top: obstacle.bottom - 1 }
+  }
+}
+
+// Moves each side out by `margin`, or until it meets the edge of `area` or an obstacle.
+pub fn grow(rect: Rect, margin: Margin, area: Rect, obstacles: [Rect]) -> Rect {
+  require area.contains(rect) and not rect.overlaps_any(obstacles)
+
+  var grown = Rect {
+    left: max(rect.left - margin, area.left),
+    right: min(rect.right + margin, area.right),
+    bottom: max(rect.bottom - margin, area.bottom),
+    top: min(rect.top + margin, area.top),
+  }
+
+  // The nearest go first, since a side that one of them stops may never get to the others.
+  in_the_way = obstacles
+    .filter(obstacle => grown.overlaps(obstacle))
+    .sorted_by(obstacle => meeting_time(rect, obstacle))
+  for obstacle in in_the_way {
+    if grown.overlaps(obstacle) { grown = stop_short(grown, obstacle, rect) }
+  }
+
+  grown
+}
