@@ -5,6 +5,7 @@ import ./defect_file { slots_per_amplifier }
 import ./defects { Defects, GuideBox }
 import ./file_format { masks }
 import ./geometry { Rect, covers }
+import ./margins { Margin }
 import ./writer { is_crowded, is_fit }
 
 pub data Verdict { box: GuideBox, is_kept: Bool }
@@ -62,8 +63,9 @@ pub fn ranked(boxes: [GuideBox]) -> List<GuideBox> {
   boxes.sorted_by(box => (box.rank, box.name[..]))
 }
 
-// Makes the file that the writer would if the kept boxes were protected areas.
-pub fn make_plan(camera: Camera, defects: Defects) -> Plan {
+// Makes the file that the writer would if the kept boxes were protected areas. The margin has no
+// say in which are kept.
+pub fn make_plan(camera: Camera, defects: Defects, margin: Margin = 0) -> Plan {
   claim never panics except ["deep recursion"]
   claim if succeeds {
     result.is_right(camera, defects) and result.has_boxes_of(defects)
@@ -98,7 +100,7 @@ pub fn make_plan(camera: Camera, defects: Defects) -> Plan {
   }
 
   proof writer.no_file_fits_if_crowded(camera, defects)
-  Plan { file: writer.make_file(camera, with_kept), verdicts }
+  Plan { file: writer.make_file(camera, with_kept, margin), verdicts }
 }
 
 // Each amplifier has its own slots, so only those that the box touches have a say.

@@ -1,6 +1,9 @@
 import random
 import ./camera { Corner }
-import ./samples { crowded_night, one_amplifier, pixel, quadrants, rect, starry_night }
+import ./legacy { Mask }
+import ./samples {
+  Small, crowded_night, masked_pixels, one_amplifier, pixel, pixels, quadrants, rect, starry_night,
+}
 import ./slow_model
 import ./writer { TooFewSlots }
 
@@ -47,12 +50,18 @@ test "the model's boxes are kept, and the file is as if they were protected" (
     == writer.make_file(camera, Defects { bad: defects.bad, protected: kept + defects.protected })
 }
 
-test "the order of the lines doesn't change the plan" (corners: [Corner; 4], seed: u64) {
+test "the order of the lines doesn't change the plan" (
+  corners: [Corner; 4],
+  seed: u64,
+  margin: Small,
+) {
   var rng = random.new(seed), shuffled = starry_night(seed)
   rng.shuffle(edit shuffled.bad)
   rng.shuffle(edit shuffled.boxes)
   expect make_plan(quadrants(corners), shuffled)
     == make_plan(quadrants(corners), starry_night(seed))
+  expect make_plan(quadrants(corners), shuffled, margin)
+    == make_plan(quadrants(corners), starry_night(seed), margin)
 }
 
 test "boxes don't change whether a list is refused, or for which amplifiers" (
@@ -74,4 +83,28 @@ test "most generated nights have both kept and dropped boxes" {
   camera = quadrants([:lower_left; 4])
   plans = List.filled_by(20, seed => make_plan(camera, starry_night(u64(seed))))
   expect plans.count(plan => 0 < kept_names(plan).size < plan.verdicts.size) > 10
+}
+
+test "a margin grows the same rectangles in the same order, and spares what they had to" (
+  corners: [Corner; 4],
+  seed: u64,
+  margin: Small,
+) {
+  camera = quadrants(corners)
+  defects = starry_night(seed)
+  (plain, wide) = (make_plan(camera, defects), make_plan(camera, defects, margin))
+  expect wide.verdicts == plain.verdicts
+
+  kept = plain.verdicts.filter(verdict => verdict.is_kept).map(verdict => verdict.box.area)
+  spared = pixels(defects.protected + kept).difference(pixels(defects.bad))
+  (plain_mask, wide_mask) = (Mask.load(camera, plain.file), Mask.load(camera, wide.file))
+  expect masked_pixels(wide_mask).has_all(masked_pixels(plain_mask))
+  expect not masked_pixels(wide_mask).has_any(spared)
+
+  for index, amplifier in camera.amplifiers {
+    allowed = pixels([amplifier.area]).difference(spared)
+    chosen = plain_mask.slots(index).filter_map(own => amplifier.to_sensor(own))
+    expect wide_mask.slots(index)
+      == chosen.map(each => amplifier.to_own(slow_model.grown(each, margin, allowed)))
+  }
 }

@@ -1,6 +1,7 @@
 // Chooses one amplifier's rectangles.
 import ./defects { Defects }
 import ./geometry { Rect, covers, is_within_bounds }
+import ./margins { Margin }
 import ./merge
 import ./refine
 import ./zones
@@ -53,8 +54,9 @@ pub fn can_fit(area: Rect, defects: Defects, limit: Size) -> Bool {
 }
 
 // Returns at most `limit` rectangles within `area` that mask its bad pixels and none of its
-// protected good ones, or none if that can't be done.
-pub fn choose(area: Rect, defects: Defects, limit: Size) -> List<Rect>? {
+// protected good ones, or none if that can't be done. They're chosen and sorted without regard to
+// the margin, and then each grows by as much of it as those rules allow.
+pub fn choose(area: Rect, defects: Defects, limit: Size, margin: Margin = 0) -> List<Rect>? {
   require limit <= merge.half_batch
   claim if result is some(rects) { keeps_rules(rects, area, defects, limit) }
   claim if result is none { is_hopeless(area, defects, limit) }
@@ -69,7 +71,8 @@ pub fn choose(area: Rect, defects: Defects, limit: Size) -> List<Rect>? {
   merged = merge.down_to(merge.join_columns(bad), limit, rect => is_allowed(rect, area, obstacles))
     else try merge_within_zones(bad, obstacles, limit)
   prove merged.all(rect => is_allowed(rect, area, obstacles))
-  refine.improve(merged, bad, limit, rect => is_allowed(rect, area, obstacles))
+  chosen = refine.improve(merged, bad, limit, rect => is_allowed(rect, area, obstacles)).sorted()
+  chosen.map(rect => margins.grow(rect, margin, area, obstacles))
 }
 
 fn is_allowed(rect: Rect, area: Rect, obstacles: [Rect]) -> Bool {

@@ -7,6 +7,7 @@ import ./defect_file { Table, slots_per_amplifier }
 import ./defects { Defects }
 import ./file_format { Edges, is_loadable, masks, slot_edges, table_masks, table_start, used_slots }
 import ./geometry { Rect, covers }
+import ./margins { Margin }
 
 // The amplifiers that have too few slots to mask their bad pixels and spare their protected ones.
 pub data TooFewSlots { amplifiers: List<Text> }
@@ -45,7 +46,7 @@ pub spec fn is_crowded(camera: Camera, defects: Defects) -> Bool {
   }
 }
 
-pub fn make_file(camera: Camera, defects: Defects) -> List<u8> {
+pub fn make_file(camera: Camera, defects: Defects, margin: Margin = 0) -> List<u8> {
   claim never panics except ["deep recursion"]
   claim if succeeds { is_fit(result, camera, defects) }
   claim if fails { is_crowded(camera, defects) }
@@ -63,8 +64,8 @@ pub fn make_file(camera: Camera, defects: Defects) -> List<u8> {
 
     invariant if not crowded.is_empty() { is_crowded(camera, defects) }
 
-    match cover.choose(amplifier.area, defects, slots_per_amplifier) {
-      some(rects) => tables.push(rects.sorted())
+    match cover.choose(amplifier.area, defects, slots_per_amplifier, margin) {
+      some(rects) => tables.push(rects)
       none => crowded.push(amplifier.name)
     }
   }
