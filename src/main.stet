@@ -1,5 +1,5 @@
-// badpix write CAMERA DEFECTS --out FILE [--need N]
-// badpix compare CAMERA DEFECTS
+// badpix write CAMERA DEFECTS --out FILE [--need N] [--margin N]
+// badpix compare CAMERA DEFECTS [--margin N]
 import cli
 import io
 import system
@@ -9,6 +9,7 @@ import ./camera { Camera, are_described_by }
 import ./defect_file { slots_per_amplifier }
 import ./defects { Defects }
 import ./legacy { Legacy }
+import ./margins { Margin }
 import ./report
 import ./syntax { InvalidLine }
 import ./writer
@@ -45,22 +46,39 @@ claim before io.save(_, saved) {
 claim never uses files except [files.read, io.save]
 
 // Writes the files that tell the guiding software which pixels to ignore.
+// With --margin N, either command grows the new writer's rectangles by N pixels on each side.
+// A side stops at its amplifier's edge, or before a good pixel in a protected area or a kept box.
 type Command =
   // write a file, and report what it sacrifices
   | write(camera: cli.File, defects: cli.File, Output)
   // compare the old and new writers, and save nothing
-  | compare(camera: cli.File, defects: cli.File)
+  | compare(camera: cli.File, defects: cli.File, Comparison)
 
 // This stays as its digits, since it may be too large for an Int.
 type WholeNumber = Text where it.bytes.parse_size_clamped() is not none, "has to be a whole number"
 
+// An Int option would accept a sign.
+type MarginDigits = Text
+  where it.parse_digits(10) is some(number) and Margin.of(number) is not none,
+    "has to be a whole number from 0 to 65535"
+
 data Output {
-  out: cli.File,            // the defect file to create or replace
-  need: WholeNumber = "0",  // save nothing unless N guide boxes are kept
+  out: cli.File,               // the defect file to create or replace
+  need: WholeNumber = "0",     // save nothing unless N guide boxes are kept
+  margin: MarginDigits = "0",  // grow each rectangle by N pixels on each side
+}
+
+data Comparison {
+  margin: MarginDigits = "0",  // grow the new writer's rectangles by N pixels on each side
 }
 
 Command is cli.Cli
-Output is cli.Cli { out as "-o --out FILE", need as "--need N" }
+
+Output is cli.Cli {
+  out as "-o --out FILE", need as "--need N", margin as "--margin N"
+}
+
+Comparison is cli.Cli { margin as "--margin N" }
 
 // Each case holds the message for the user.
 type Failure = too_few_slots(Text) | invalid_input(Text) | write_failed(Text) | too_few_boxes(Text)
@@ -85,10 +103,10 @@ spec fn were_read(
 // No file at all could keep the rules for the camera and the list that this command names.
 spec fn is_hopeless(command: Command) -> Bool {
   (camera_file, defects_file) = match command {
-    :write(camera, defects, _) | :compare(camera, defects) => (camera, defects)
+    :write(camera, defects, _) | :compare(camera, defects, _) => (camera, defects)
   }
 
-  any boxes.make_plan(camera, defects) failed {
+  any boxes.make_plan(camera, defects, _) failed {
     were_read(camera, defects, camera_file, defects_file)
       and every file: List<u8> { not writer.is_fit(file, camera, defects) }
   }
@@ -109,8 +127,9 @@ fn read_inputs(camera_file: cli.File, defects_file: cli.File) -> (Camera, Defect
   (camera, defects)
 }
 
-fn make_plan(camera: Camera, defects: Defects) -> Plan {
-  boxes.make_plan(camera, defects) catch e {
+fn make_plan(camera: Camera, defects: Defects, margin: MarginDigits) -> Plan {
+  pixels = margin.parse_digits(10) else panic("a margin is digits")
+  boxes.make_plan(camera, defects, pixels) catch e {
     names = e.amplifiers.join(", ")
     fail Failure.too_few_slots(
       "{slots_per_amplifier} rectangles can't mask every bad pixel and spare the protected areas in: {names}"
@@ -155,7 +174,13 @@ fn print(text: Str) {
   io.write_stdout(text) catch e { fail Failure.write_failed("the report is incomplete: {e}") }
 }
 
-fn write(camera_file: cli.File, defects_file: cli.File, out: cli.File, need: WholeNumber) {
+fn write(
+  camera_file: cli.File,
+  defects_file: cli.File,
+  out: cli.File,
+  need: WholeNumber,
+  margin: MarginDigits,
+) {
   // The report is about the file that was saved.
   claim before print(text) {
     any audit.verify(camera, defects, file) returned findings {
@@ -177,7 +202,7 @@ fn write(camera_file: cli.File, defects_file: cli.File, out: cli.File, need: Who
   refuse_to_overwrite(camera_file, out)
   refuse_to_overwrite(defects_file, out)
 
-  plan = make_plan(camera, defects)
+  plan = make_plan(camera, defects, margin)
   refuse_too_few_boxes(plan.verdicts, need)
   findings = verify(camera, defects, plan.file)
   counts = verify_boxes(camera, defects, plan)
@@ -185,7 +210,7 @@ fn write(camera_file: cli.File, defects_file: cli.File, out: cli.File, need: Who
   print(report.written(findings, plan.verdicts, counts))
 }
 
-fn compare(camera_file: cli.File, defects_file: cli.File) {
+fn compare(camera_file: cli.File, defects_file: cli.File, margin: MarginDigits) {
   claim io.save never called
 
   (camera, defects) = read_inputs(camera_file, defects_file)
@@ -197,7 +222,7 @@ fn compare(camera_file: cli.File, defects_file: cli.File) {
     panic("the old writer's file is malformed: {fault}")
   }
 
-  plan = make_plan(camera, defects) catch refusal {
+  plan = make_plan(camera, defects, margin) catch refusal {
     print(report.comparison(old_findings, none) + report.box_comparison(old_counts, none))
     fail refusal
   }
@@ -209,8 +234,9 @@ fn compare(camera_file: cli.File, defects_file: cli.File) {
 
 fn run(command: Command) {
   match command {
-    :write(camera, defects, output) => write(camera, defects, output.out, output.need)
-    :compare(camera, defects) => compare(camera, defects)
+    :write(camera, defects, output) =>
+      write(camera, defects, output.out, output.need, output.margin)
+    :compare(camera, defects, comparison) => compare(camera, defects, comparison.margin)
   }
 }
 

@@ -220,12 +220,13 @@ fn expect_comparison(stdout: Str, name: Str, camera: Camera, mask: Mask, defects
 
 test "what's printed is what the old reader finds in the files" (corners: [Corner; 4], night: Night)
     with scenarios {
+  option = each("", " --margin 1", " --margin 4")
   camera = quadrants(corners)
   defects = night.defects()
   with_tool(() => {
     write_inputs(camera, defects)
-    written = run_command("write camera list -o out")
-    compared = run_command("compare camera list")
+    written = run_command("write camera list -o out{option}")
+    compared = run_command("compare camera list{option}")
     old_mask = Mask.load(camera, Legacy.write(camera, defects.bad))
     expect_comparison(compared.stdout, "old", camera, old_mask, defects)
     if camera.amplifiers.any(each => not slow_model.can_fit(each.area, defects, 8)) {
@@ -411,11 +412,12 @@ test "the boxes' rows are the model's, with what the old reader finds in the fil
   camera = quadrants(corners)
   defects = starry_night(seed)
   verdicts = slow_model.verdicts(camera, defects)
+  option = each("", " --margin 2")
   with_tool(() => {
     write_inputs(camera, defects)
-    written = printed_rows(run_command("write camera list -o out").stdout)
+    written = printed_rows(run_command("write camera list -o out{option}").stdout)
     mask = Mask.load(camera, read_file_bytes("out") else panic("write saved nothing"))
-    compared = printed_rows(run_command("compare camera list").stdout)
+    compared = printed_rows(run_command("compare camera list{option}").stdout)
     old_mask = Mask.load(camera, Legacy.write(camera, defects.bad))
     for index, (box, is_kept) in verdicts {
       bad = pixels(defects.bad).intersection(pixels([box.area])).size
@@ -487,4 +489,179 @@ test "a refusal or a mistake comes before too few boxes" with scenarios {
     expect run_command("write camera list -o out --need 9")
       == failure(2, "list:1: expected: guide NAME RANK X Y")
   })
+}
+
+const one_strip = "amplifier A 0-49 0-9 lower-left"
+const two_strips = "amplifier A 0-49 0-9 lower-left\namplifier B 50-99 0-9 upper-right"
+
+test "a margin grows each rectangle, and its good pixels are sacrificed" with scenarios {
+  with_tool(() => {
+    write_file("camera", one_strip)
+    write_file("list", "bad 10 5\nbad 30 3-9")
+    stdout = """
+      amplifier  sensor x  sensor y  own x  own y  good pixels
+      A          9-11      4-6       9-11   4-6              8
+      A          29-31     2-9       29-31  2-9             17
+
+      amplifier  rectangles  sacrificed
+      A                   2          25
+      total               2          25
+
+      """
+    expect run_command("write camera list -o out --margin 1") == CommandResult { stdout }
+  })
+}
+
+test "a margin stops at its amplifier's edges" with scenarios {
+  with_tool(() => {
+    write_file("camera", two_strips)
+    write_file("list", "bad 0 0\nbad 49 5\nbad 60 1")
+    stdout = """
+      amplifier  sensor x  sensor y  own x  own y  good pixels
+      A          0-2       0-2       0-2    0-2              8
+      A          47-49     3-7       47-49  3-7             14
+      B          58-62     0-3       37-41  6-9             19
+
+      amplifier  rectangles  sacrificed
+      A                   2          22
+      B                   1          19
+      total               3          41
+
+      """
+    expect run_command("write camera list -o out --margin 2") == CommandResult { stdout }
+  })
+}
+
+test "a margin may cover a dropped box, and another rectangle" with scenarios {
+  with_tool(() => {
+    write_row_of_nine("guide vega 1 0-44 5-9")
+    stdout = """
+      amplifier  sensor x  sensor y  own x  own y  good pixels
+      A          0-3       4-6       0-3    4-6             10
+      A          4-6       4-6       4-6    4-6              8
+      A          8-10      4-6       8-10   4-6              8
+      A          13-15     4-6       13-15  4-6              8
+      A          19-21     4-6       19-21  4-6              8
+      A          26-28     4-6       26-28  4-6              8
+      A          34-36     4-6       34-36  4-6              8
+      A          43-45     4-6       43-45  4-6              8
+
+      amplifier  rectangles  sacrificed
+      A                   8          66
+      total               8          66
+
+      box   rank  state    bad  sacrificed
+      vega     1  dropped    9          39
+
+      """
+    expect run_command("write camera list -o out --margin 1") == CommandResult { stdout }
+  })
+}
+
+test "compare gives the old writer no margin" with scenarios {
+  with_tool(() => {
+    write_row_of_nine("guide vega 1 0-44 5-9")
+    stdout = """
+      amplifier  writer  rectangles  missed  sacrificed  protected
+      A          old              8       0           8          0
+      A          new              8       0          66          0
+      total      old              8       0           8          0
+      total      new              8       0          66          0
+
+      box   writer  sacrificed
+      vega  old              8
+      vega  new             39
+
+      """
+    expect run_command("compare camera list --margin 1") == CommandResult { stdout }
+  })
+}
+
+test "rectangles that a margin makes the same stay separate" with scenarios {
+  with_tool(() => {
+    write_file("camera", two_strips)
+    write_file("list", "bad 60 1\nbad 90 7")
+    stdout = """
+      amplifier  sensor x  sensor y  own x  own y  good pixels
+      B          50-99     0-9       0-49   0-9            498
+      B          50-99     0-9       0-49   0-9            498
+
+      amplifier  rectangles  sacrificed
+      A                   0           0
+      B                   2         498
+      total               2         498
+
+      """
+    expect run_command("write camera list -o out --margin 65535") == CommandResult { stdout }
+  })
+}
+
+test "a margin of 0 grows nothing" with scenarios {
+  with_tool(() => {
+    write_file("camera", one_strip)
+    write_file("list", "bad 10 5")
+    stdout = """
+      amplifier  sensor x  sensor y  own x  own y  good pixels
+      A          10        5         10     5                0
+
+      amplifier  rectangles  sacrificed
+      A                   1           0
+      total               1           0
+
+      """
+    expect run_command("write camera list -o out --margin 0") == CommandResult { stdout }
+  })
+}
+
+test "a margin stops short of the good pixels in a protected area or a kept box" with scenarios {
+  with_tool(() => {
+    write_file("camera", one_strip)
+    write_file("list", "bad 10 5\nprotect 12-15 0-9\nbad 30 5\nguide vega 1 25-35 5-9")
+    stdout = """
+      amplifier  sensor x  sensor y  own x  own y  good pixels
+      A          8-11      3-7       8-11   3-7             19
+      A          30        3-5       30     3-5              2
+
+      amplifier  rectangles  sacrificed
+      A                   2          21
+      total               2          21
+
+      box   rank  state  bad  sacrificed
+      vega     1  kept     1           0
+
+      """
+    expect run_command("write camera list -o out --need 1 --margin 2") == CommandResult { stdout }
+  })
+}
+
+test "a margin of 0 is the same as none" with scenarios {
+  zero = each("0", "000000000000000000000000")
+  with_tool(() => {
+    write_row_of_nine(three_stars)
+    expect run_command("write camera list -o out --margin {zero}")
+      == run_command("write camera list -o plain")
+    expect read_file_bytes("out") == read_file_bytes("plain")
+    expect run_command("compare camera list --margin {zero}") == run_command("compare camera list")
+  })
+}
+
+test "a margin has to be digits, from 0 to 65535" with scenarios {
+  command = each("write camera list -o out", "compare camera list")
+  with_tool(() => {
+    for margin in ["", "65536", "99999999999999999999999", "-1", "-0", "+1", "1.0", "1_0", "-x"] {
+      for option in ["--margin={margin}", "--margin {margin}"] {
+        refused = run_command("{command} {option}")
+        expect refused.exit_code == 2
+          and refused.stdout == ""
+          and refused.stderr.contains("--margin")
+      }
+    }
+
+    expect read_file("out") == "last night's"
+  })
+}
+
+test "the help explains the margin" with scenarios {
+  command = each("--help", "write --help", "compare --help")
+  with_tool(() => { expect run_command(command).stdout.contains("--margin N") })
 }
