@@ -2,10 +2,11 @@
 # Runs both commands at a real camera's size and at the format's limits, where the best is known.
 set -e
 
-# Checks that both commands report this many rectangles and sacrificed pixels.
+# Checks that both commands report this many rectangles and sacrificed pixels. A third argument is
+# an option for them.
 expect_totals() {
-  "$PROGRAM" write camera defects --out guider.bpr > written
-  "$PROGRAM" compare camera defects > compared
+  "$PROGRAM" write camera defects --out guider.bpr ${3:-} > written
+  "$PROGRAM" compare camera defects ${3:-} > compared
   tail -qn 1 written compared | tr -s ' ' > totals
   printf 'total %s %s\ntotal new %s 0 %s 0\n' "$1" "$2" "$1" "$2" | diff - totals
 }
@@ -34,6 +35,7 @@ awk 'BEGIN {
   print "bad 65281-65535 65533"
 }' > defects
 expect_totals $((255 * 8)) 255
+expect_totals $((255 * 8)) $((255 * (1 + 1 + 7 * 2))) --margin=1
 
 # 16 amplifiers of 512 by 2048, with 200 hot pixels and 12 guide boxes each. This takes a fraction
 # of a second, so the time limit leaves room for a busy machine.
@@ -64,3 +66,17 @@ awk 'FILENAME == "written" { state[$1] = $3; next }
   $1 == "guide" && state[$2] == "kept" { print "protect", $4, $5 }' written defects > protected
 "$PROGRAM" write camera protected --out protected.bpr > written
 cmp guider.bpr protected.bpr
+
+# The largest margin keeps the same boxes, and they still lose nothing.
+timeout 10 "$PROGRAM" write camera defects --out guider.bpr > written
+timeout 20 "$PROGRAM" write camera defects --out guider.bpr --margin 65535 > grown
+for report in written grown; do
+  awk '/^g/ { print $1, $2, $3, $4, ($3 == "kept" ? $5 : "") }' $report > $report.boxes
+done
+cmp written.boxes grown.boxes
+
+# A margin with 20,000 protected pixels in its way, which are listed from the farthest.
+# The nearest stops it at row 39,999, so it takes 8 by 40,000 pixels, less the bad one.
+echo 'amplifier A 0-7 0-65535 upper-right' > camera
+awk 'BEGIN { print "bad 3 0"; for (y = 59999; y >= 40000; y--) print "protect", y % 8, y }' > defects
+expect_totals 1 $((8 * 40000 - 1)) --margin=65535
