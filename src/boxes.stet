@@ -71,10 +71,43 @@ pub fn make_plan(camera: Camera, defects: Defects, margin: Margin = 0) -> Plan {
     result.is_right(camera, defects) and result.has_boxes_of(defects)
   }
 
+  claim if succeeds {
+    writer.masks_chosen(result.file, camera, decide(camera, defects).1, margin)
+  }
+
   // Boxes are never the reason for a refusal.
   claim if fails and camera.has_no_overlap() {
     every file: List<u8> { not is_fit(file, camera, defects) }
   }
+
+  (verdicts, with_kept) = decide(camera, defects)
+  proof writer.no_file_fits_if_crowded(camera, defects)
+  Plan { file: writer.make_file(camera, with_kept, margin), verdicts }
+}
+
+// A margin keeps the same boxes, and never uncovers a pixel that's masked without it.
+pub fn is_margin_harmless(camera: Camera, defects: Defects, margin: Margin) -> ProofOnly<Bool> {
+  claim if succeeds { result }
+
+  (plain, wide) = (make_plan(camera, defects, 0), make_plan(camera, defects, margin))
+  proof writer.margin_uncovers_nothing(
+    plain.file,
+    wide.file,
+    camera,
+    decide(camera, defects).1,
+    margin,
+  )
+  proof_only(
+    wide.verdicts == plain.verdicts and every x: Int,
+    y: Int {
+      if masks(camera, plain.file, x, y) { masks(camera, wide.file, x, y) }
+    },
+  )
+}
+
+// Returns each box's verdict, and the defects with the kept boxes among the protected areas.
+fn decide(camera: Camera, defects: Defects) -> (List<Verdict>, Defects) {
+  claim if camera.has_no_overlap() { are_drops_forced(result.0, camera, defects) }
 
   var verdicts = List<Verdict>(), with_kept = copy defects
   boxes = ranked(defects.boxes)
@@ -99,8 +132,7 @@ pub fn make_plan(camera: Camera, defects: Defects, margin: Margin = 0) -> Plan {
     verdicts.push(Verdict { box, is_kept })
   }
 
-  proof writer.no_file_fits_if_crowded(camera, defects)
-  Plan { file: writer.make_file(camera, with_kept, margin), verdicts }
+  (verdicts, with_kept)
 }
 
 // Each amplifier has its own slots, so only those that the box touches have a say.

@@ -75,6 +75,17 @@ pub fn choose(area: Rect, defects: Defects, limit: Size, margin: Margin = 0) -> 
   chosen.map(rect => margins.grow(rect, margin, area, obstacles))
 }
 
+// A margin gives the same rectangles in the same order, each grown as far as it may be.
+pub proof fn margin_only_grows(area: Rect, defects: Defects, limit: Size, margin: Margin) {
+  require limit <= merge.half_batch
+  claim if choose(area, defects, limit, 0) is some(plain)
+      and choose(area, defects, limit, margin) is some(wide) {
+    wide.size == plain.size and every index, rect in plain {
+      margins.is_grown(wide[index], rect, margin, area, bad_and_obstacles(area, defects).1)
+    }
+  }
+}
+
 fn is_allowed(rect: Rect, area: Rect, obstacles: [Rect]) -> Bool {
   area.contains(rect) and not rect.overlaps_any(obstacles)
 }

@@ -43,6 +43,18 @@ claim before io.save(_, saved) {
   }
 }
 
+// What's saved was made with the margin that the command line asked for.
+claim before io.save(_, saved) {
+  any cli.read<Command>(_, _, _, _, _) returned command {
+    command is :write(camera_file, defects_file, output)
+      and any boxes.make_plan(camera, defects, margin) returned plan {
+        plan.file == saved
+          and were_read(camera, defects, camera_file, defects_file)
+          and margin == value_of_digits(output.margin, 10)
+      }
+  }
+}
+
 claim never uses files except [files.read, io.save]
 
 // Writes the files that tell the guiding software which pixels to ignore.

@@ -1,7 +1,16 @@
 // Grows a rectangle over the rim of pixels that its defects leak into.
+part proofs/margins
+
 import ./geometry { Rect }
 
 pub type Margin = Int where 0 <= it <= 65_535
+
+// The rectangle has grown by at most the margin, onto no obstacle, and no side stopped needlessly.
+pub spec fn is_grown(grown: Rect, rect: Rect, margin: Int, area: Rect, obstacles: [Rect]) -> Bool {
+  is_within_margin(grown, rect, margin, area)
+    and not grown.overlaps_any(obstacles)
+    and is_stopped(grown, rect, margin, area, obstacles)
+}
 
 // How far a rectangle has to grow, sideways and up or down, before it touches another.
 fn reach(rect: Rect, other: Rect) -> (Int, Int) {
@@ -20,6 +29,16 @@ fn meeting_time(rect: Rect, obstacle: Rect) -> Int {
 
 // Pulls back the side of `grown` that ran into the obstacle on its way out from `rect`.
 fn stop_short(grown: Rect, obstacle: Rect, rect: Rect) -> Rect {
+  require grown.contains(rect) and grown.overlaps(obstacle) and not rect.overlaps(obstacle)
+
+  // What stopped a side earlier is still in its way.
+  claim every earlier: Rect {
+    if meeting_time(rect, earlier) <= meeting_time(rect, obstacle) {
+      (if is_beside(earlier, grown, rect) { is_beside(earlier, result, rect) })
+        and if is_over_or_under(earlier, grown, rect) { is_over_or_under(earlier, result, rect) }
+    }
+  }
+
   (sideways, upright) = reach(rect, obstacle)
   if sideways > upright {
     if obstacle.right < rect.left { return Rect { ..grown, left: obstacle.right + 1 } }
@@ -33,6 +52,7 @@ fn stop_short(grown: Rect, obstacle: Rect, rect: Rect) -> Rect {
 // Moves each side out by `margin`, or until it meets the edge of `area` or an obstacle.
 pub fn grow(rect: Rect, margin: Margin, area: Rect, obstacles: [Rect]) -> Rect {
   require area.contains(rect) and not rect.overlaps_any(obstacles)
+  claim is_grown(result, rect, margin, area, obstacles)
 
   var grown = Rect {
     left: max(rect.left - margin, area.left),
@@ -45,7 +65,15 @@ pub fn grow(rect: Rect, margin: Margin, area: Rect, obstacles: [Rect]) -> Rect {
   in_the_way = obstacles
     .filter(obstacle => grown.overlaps(obstacle))
     .sorted_by(obstacle => meeting_time(rect, obstacle))
-  for obstacle in in_the_way {
+  for index, obstacle in in_the_way {
+    invariant is_within_margin(grown, rect, margin, area)
+    invariant every passed in in_the_way[..index] { not grown.overlaps(passed) }
+    invariant is_stopped(grown, rect, margin, area, in_the_way[..index])
+
+    prove every passed in in_the_way[..index] {
+      meeting_time(rect, passed) <= meeting_time(rect, obstacle)
+    }
+
     if grown.overlaps(obstacle) { grown = stop_short(grown, obstacle, rect) }
   }
 

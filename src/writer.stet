@@ -46,9 +46,20 @@ pub spec fn is_crowded(camera: Camera, defects: Defects) -> Bool {
   }
 }
 
+// Each of the file's tables masks just the rectangles that `cover.choose` gives its amplifier.
+pub spec fn masks_chosen(file: [u8], camera: Camera, defects: Defects, margin: Margin) -> Bool {
+  every index, amplifier in camera.amplifiers {
+    cover.choose(amplifier.area, defects, slots_per_amplifier, margin) is some(rects)
+      and every x: Int, y: Int {
+        table_masks(file, index, amplifier, x, y) == covers(rects, x, y)
+      }
+  }
+}
+
 pub fn make_file(camera: Camera, defects: Defects, margin: Margin = 0) -> List<u8> {
   claim never panics except ["deep recursion"]
   claim if succeeds { is_fit(result, camera, defects) }
+  claim if succeeds { masks_chosen(result, camera, defects, margin) }
   claim if fails { is_crowded(camera, defects) }
   claim if fails and camera.has_no_overlap() {
     every file: List<u8> { not is_fit(file, camera, defects) }
@@ -59,6 +70,8 @@ pub fn make_file(camera: Camera, defects: Defects, margin: Margin = 0) -> List<u
     invariant if crowded.is_empty() {
       tables.size == index and every done, rects in tables {
         cover.keeps_rules(rects, camera.amplifiers[done].area, defects, slots_per_amplifier)
+          and cover.choose(camera.amplifiers[done].area, defects, slots_per_amplifier, margin)
+            == rects
       }
     }
 

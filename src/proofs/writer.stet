@@ -1,4 +1,5 @@
-// Why no file can keep the rules if one amplifier has no rectangles that do.
+// Why no file can keep the rules if one amplifier has no rectangles that do, and why a margin only
+// adds to a file's mask.
 part of writer
 
 spec fn rect_for(amplifier: Amplifier, edges: Edges) -> Rect {
@@ -64,5 +65,26 @@ pub proof fn no_file_fits_if_crowded(camera: Camera, defects: Defects) {
     }
   } by {
     fit_file_has_a_cover(file, camera, defects, index)
+  }
+}
+
+pub proof fn margin_uncovers_nothing(
+  plain: [u8],
+  wide: [u8],
+  camera: Camera,
+  defects: Defects,
+  margin: Margin,
+) {
+  require masks_chosen(plain, camera, defects, 0), masks_chosen(wide, camera, defects, margin)
+  claim every x: Int, y: Int {
+    if masks(camera, plain, x, y) { masks(camera, wide, x, y) }
+  }
+
+  prove every index, amplifier in camera.amplifiers {
+    every x: Int, y: Int {
+      if table_masks(plain, index, amplifier, x, y) { table_masks(wide, index, amplifier, x, y) }
+    }
+  } by {
+    cover.margin_only_grows(amplifier.area, defects, slots_per_amplifier, margin)
   }
 }
