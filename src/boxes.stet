@@ -97,12 +97,12 @@ pub fn is_margin_harmless(camera: Camera, defects: Defects, margin: Margin) -> P
     decide(camera, defects).1,
     margin,
   )
-  proof_only(
-    wide.verdicts == plain.verdicts and every x: Int,
-    y: Int {
-      if masks(camera, plain.file, x, y) { masks(camera, wide.file, x, y) }
-    },
-  )
+
+  spec uncovers_nothing = every x: Int, y: Int {
+    if masks(camera, plain.file, x, y) { masks(camera, wide.file, x, y) }
+  }
+
+  proof_only(wide.verdicts == plain.verdicts and uncovers_nothing)
 }
 
 // Returns each box's verdict, and the defects with the kept boxes among the protected areas.
@@ -119,6 +119,7 @@ fn decide(camera: Camera, defects: Defects) -> (List<Verdict>, Defects) {
           or any verdict in verdicts { verdict.is_kept and verdict.box.area.has(x, y) })
     }
 
+    // A later box never undoes the reason for an earlier drop.
     invariant if camera.has_no_overlap() { are_drops_forced(verdicts, camera, defects) }
 
     // No box that's kept is what makes an amplifier run out of slots.

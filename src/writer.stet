@@ -75,6 +75,7 @@ pub fn make_file(camera: Camera, defects: Defects, margin: Margin = 0) -> List<u
       }
     }
 
+    // An amplifier is named only if no rectangles would do for it.
     invariant if not crowded.is_empty() { is_crowded(camera, defects) }
 
     match cover.choose(amplifier.area, defects, slots_per_amplifier, margin) {
