@@ -35,11 +35,7 @@
   amplifier's name. A repeated name is reported at its second line.
 - A rank and --need's N are digits alone, like a coordinate: `007` is 7, and `+7` is a mistake. N has
   no upper limit.
-- `--margin N` grows each of the new writer's rectangles, once they're chosen, by N pixels on each side
-  within its amplifier. They keep their order and stay separate. N is digits alone, up to 65535.
-- A margin grows a pixel at a time: left, right, down and up, in sensor coordinates. A side stops
-  where it would mask a good pixel in a protected area or a kept box, and the other sides go on.
-- A margin never changes which boxes are kept, or whether a list is refused.
+- A margin may cover bad pixels in a protected area or a kept box, since only good ones stop it.
 - A line with an unknown keyword is told all three forms. A `bad` or `protect` line with the wrong
   number of words is told just those two.
 - A list with no boxes gets no table of boxes, and keeps 0 of them, so `--need 1` exits with 4.

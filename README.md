@@ -89,6 +89,24 @@ exit codes 1 and 2 come first. With `--need 3`, the list above gives:
 
     badpix: too few guide boxes: 2 kept, 3 needed; dropped: deneb
 
+## A margin
+
+On long exposures, charge leaks from a defect into its neighbors. To mask that rim, give `write` or
+`compare` the option `--margin N`, where N is digits alone, from 0, the default, to 65535. The
+rectangles and the boxes are chosen as without it. Then each rectangle grows by N pixels on all four
+sides, as far as its amplifier's edges, so `bad 10 5` with `--margin 1` masks 9-11 by 4-6. The
+rectangles keep their order, and stay separate even if they now overlap or coincide.
+
+A margin doesn't make a pixel bad. The good pixels under it are sacrificed, and count in every table.
+`write` lists the grown rectangles, which are the ones in the file. The old writer gets no margin.
+
+**A margin never masks a good pixel in a protected area or a kept box,** so a rim may still show
+there. The sides take turns to move out by a pixel: left, right, bottom and top, in sensor
+coordinates. One that would mask such a pixel stops, along its whole length, and the others go on.
+With `protect 12-15 0-9` and `--margin 2`, `bad 10 5` masks 8-11 by 3-7. There's no warning, so look
+at the listed rectangles. A margin never drops a box or causes exit code 1, and it may cover a box
+that's dropped.
+
 ## How far to trust it
 
 **Proved**
@@ -104,6 +122,10 @@ exit codes 1 and 2 come first. With `--need 3`, the list above gives:
 - `write` shows every box once, by rank and name. The saved file masks no good pixel in a box that's
   shown as kept. A box is shown as dropped only if no file could spare it along with the protected
   areas and the boxes kept before it.
+- A margin never uncovers a pixel that's masked without it, and never changes which boxes are kept.
+  The saved file masks just the rectangles that were chosen without it, each grown by `--margin`. A
+  side moves less than that only if it's against its amplifier's edge, or a good pixel in a protected
+  area or a kept box. The other rules here hold with any margin.
 - Nothing is saved if fewer boxes are kept than `--need` asks for.
 - The `sacrificed` columns that `write` prints are exact, for each whole amplifier, in total and for
   each box, and so is each box's `bad`. They count what the old reader masked when it loaded the bytes
@@ -127,6 +149,8 @@ program would panic and save nothing.
 - The messages and the other exit codes, and which amplifiers a refusal names.
 - That a `--need` that's met changes nothing, that the file is byte for byte the one for `protect`
   lines, and that the order of the lines doesn't change it.
+- That grown rectangles keep their order in the file, which side stops when either of two could, and
+  that a margin of 0 gives the same bytes and reports as none.
 - That lists with round or slanted shapes, or with huge ranges, get their answer promptly. The search
   behind a refusal or a dropped box is exhaustive, so some other list could still be slow.
 - Laying out the tables, and filling in the list of rectangles, the `rectangles` and `rank` columns
@@ -146,3 +170,7 @@ Sixteen amplifiers of 512 by 2048, with 200 hot pixels and 12 boxes each, take a
 second, or three if many boxes span the whole sensor. Each box costs a search of the amplifiers that it
 touches, among all the boxes kept there so far. So 500 boxes on each take about five seconds, and
 4,000 over a minute.
+
+A margin adds only the time to count the larger rectangles, each of which is counted by itself. So one
+that makes all 8 fill their amplifier can take nine times as long: 85 seconds in place of 10, for an
+amplifier of 65536 by 65536.
