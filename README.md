@@ -109,52 +109,53 @@ that's dropped.
 
 ## How far to trust it
 
-**Proved**
+A file has to keep three rules: it masks every bad pixel, crosses no amplifier's boundary, and masks no
+good pixel in a protected area.
+
+**Proved,** for the camera and the list that you name, and with any margin:
 - If the inputs are accepted, no line of them is dropped or misread, and nothing is added. A line
   here ends at LF or CR LF. No two amplifiers overlap, every bad pixel is on one, and no two boxes
   share a name.
-- `write` saves only to `--out`, and only a file that's right for the camera and the list that you
-  named. It masks every bad pixel, crosses no amplifier's boundary, and masks no good pixel in a
-  protected area. `compare` never saves.
-- badpix reports an error with exit code 1 only if no file at all could keep those three rules, for
-  the camera and the list that you named. Where one could, the writer makes one, and doesn't give up
-  with a panic. Nothing in the writer can overflow, including the search behind a refusal.
+- `write` saves only to `--out`, and only a file that keeps the three rules. `compare` never saves.
+- badpix says that your defects don't fit, with exit code 1, only if no file at all could keep the
+  three rules. If one could, the writer works one out, with no panic or overflow. That the command
+  then goes on to save it is only tested.
 - `write` shows every box once, by rank and name. The saved file masks no good pixel in a box that's
   shown as kept. A box is shown as dropped only if no file could spare it along with the protected
   areas and the boxes kept before it.
-- A margin never uncovers a pixel that's masked without it, and never changes which boxes are kept.
-  The saved file masks just the rectangles that were chosen without it, each grown by `--margin`. A
-  side moves less than that only if it's against its amplifier's edge, or a good pixel in a protected
-  area or a kept box. The other rules here hold with any margin.
 - Nothing is saved if fewer boxes are kept than `--need` asks for.
-- The `sacrificed` columns that `write` prints are exact, for each whole amplifier, in total and for
-  each box, and so is each box's `bad`. They count what the old reader masked when it loaded the bytes
-  that were saved. The counts behind `good pixels` and `compare` are exact too, for the file, camera
-  and list that they're given.
+- A margin never uncovers a pixel that's masked without it, and never changes which boxes are kept.
+- The saved file masks just the rectangles that you'd get with no margin, each grown by `--margin`. A
+  side moves less, or not at all, only if it's against its amplifier's edge, or against a good pixel in
+  a protected area or a kept box. So it isn't promised that a defect's whole rim is masked.
+- `write`'s `sacrificed` columns are exact, for each amplifier, in total and for each box, and so is
+  each box's `bad`. They count what the old reader masks when it loads the saved bytes.
+- `write`'s `good pixels` column and `compare` use the same exact counting. That they show the right
+  count in the right place is only tested.
 
 **Where the proofs stop**
-- Nothing is proved about the C code. What a file masks is taken from src/file_format.stet, which
-  restates legacy/bpr.h. The counts suppose that the old reader gives one answer for each pixel.
+- Nothing is proved about the C code. The proofs take what a file masks from src/file_format.stet,
+  which restates legacy/bpr.h, and suppose that the old reader always gives the same answer for a pixel.
 - They don't say that a run ends, how long it takes, or that memory and the stack suffice.
 
-**Checked on every run,** pixel by pixel, through the old reader: the same three rules, and that kept
-boxes lose no good pixel. It's proved that nothing is saved unless those bytes passed, with that
-camera and list. So if the reader ever disagreed with the format in a way that broke a rule, the
-program would panic and save nothing.
+**Checked on every run:** badpix loads its new file with the old reader, and checks the three rules,
+and that kept boxes lose no good pixel. If the check fails, it panics. It's proved that only bytes that
+passed this check are saved.
 
 **Only tested**
 - The C code, and that the old reader loads and masks as src/file_format.stet says.
 - That inputs without a mistake are accepted, and that any other kind of line break is refused, so
   that a comment can't hide a line.
-- The messages and the other exit codes, and which amplifiers a refusal names.
+- The messages, which amplifiers a refusal names, and the exit codes other than 1. That includes that
+  `write` has saved the file when it exits with 0.
 - That a `--need` that's met changes nothing, that the file is byte for byte the one for `protect`
   lines, and that the order of the lines doesn't change it.
 - That grown rectangles keep their order in the file, which side stops when either of two could, and
   that a margin of 0 gives the same bytes and reports as none.
 - That lists with round or slanted shapes, or with huge ranges, get their answer promptly. The search
   behind a refusal or a dropped box is exhaustive, so some other list could still be slow.
-- Laying out the tables, and filling in the list of rectangles, the `rectangles` and `rank` columns
-  and all of `compare`'s tables.
+- The tables' layout, the list of rectangles, the `rectangles` and `rank` columns, and all of
+  `compare`'s tables, including that they use your `--margin`.
 - That few good pixels are sacrificed. On fixed samples, lists of 13 pixels lose at most 1% more in
   all than the best files would, and eight patches of hot pixels lose no more than a rectangle for
   each. Scattered lists of 20 to 500 pixels are only kept from getting more than 1% worse. No test
