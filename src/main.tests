@@ -14,6 +14,8 @@ const two_amplifiers = """
   amplifier B 50-99 0-49 upper-right
   """
 
+const tall_amplifier = "amplifier A 0-511 0-2047 lower-left"
+
 // Nine of these are on A, and the cheapest two to join have a protected pixel between them.
 const tonight = """
   bad 48-51 45
@@ -94,6 +96,36 @@ test "a mistake is reported with its file, and nothing is overwritten" with scen
     expect run_command("write camera list -o no/out")
       == failure(3, "no/out: no such file or folder")
     expect read_file("out") == "last night's" and read_file("list") == tonight
+  })
+}
+
+test "a list that was cut short leaves the last file alone" with scenarios {
+  command = each("write camera list -o out", "compare camera list")
+  with_tool(() => {
+    write_file("camera", tall_amplifier)
+    for (list, line) in [("bad 3 4\nbad 12 40", 2), ("", 1)] {
+      write_file("list", list)
+      expect run_command(command)
+        == failure(2, "list:{line}: the list may have been cut short, since it doesn't end with LF")
+    }
+
+    expect read_file("out") == "last night's"
+  })
+}
+
+test "a list of only comments or blank lines masks nothing" with scenarios {
+  with_tool(() => {
+    write_file("camera", tall_amplifier)
+    write_file("list", each("# no defects tonight\n", "\n", " \r\n"))
+    stdout = """
+      amplifier  sensor x  sensor y  own x  own y  good pixels
+
+      amplifier  rectangles  sacrificed
+      A                   0           0
+      total               0           0
+
+      """
+    expect run_command("write camera list -o out") == CommandResult { stdout }
   })
 }
 
