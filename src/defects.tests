@@ -114,6 +114,25 @@ test "every list without a mistake is accepted" (
   expect Defects.parse(lines.join(""), camera) == Defects { bad, protected, boxes }
 }
 
+test "wherever a list is cut, it's refused unless the cut is between lines" (
+  areas: [Rect; 3],
+  rank: Rank,
+) {
+  camera = one_amplifier(rect(0, 65_535, 0, 65_535))
+  whole = any_spelling("bad", areas[0])
+    + any_spelling("protect", areas[1])
+    + any_spelling("guide vega {rank}", areas[2])
+  for size in 0..=whole.size {
+    part = whole.first_bytes(size)
+    if part.ends_with("\n") {
+      expect Defects.parse(part, camera) succeeds
+    } else {
+      expect Defects.parse(part, camera) fails InvalidLine { number, .. }
+        and number == part.count("\n") + 1
+    }
+  }
+}
+
 test "an area is refused only for its pixels that are off the sensor" (corners: Corners) {
   near = corners.rect()
   area = Rect { ..near, left: near.left + 15, right: near.right + 15 }

@@ -95,7 +95,7 @@ Comparison is cli.Cli { margin as "--margin N" }
 // Each case holds the message for the user.
 type Failure = too_few_slots(Text) | invalid_input(Text) | write_failed(Text) | too_few_boxes(Text)
 
-// These are what the two files said.
+// These are what the two files said, and the list's last line was whole.
 spec fn were_read(
   camera: Camera,
   defects: Defects,
@@ -106,7 +106,7 @@ spec fn were_read(
     path == camera_file.path() and are_described_by(camera.amplifiers, text.lines())
   })
     and (any io.read_text(path, _) returned text {
-      path == defects_file.path() and defects.are_listed_in(text.lines())
+      path == defects_file.path() and defects.are_listed_in(text.lines()) and text.ends_with("\n")
     })
     and defects.are_on(camera)
     and camera.has_no_overlap()
