@@ -20,6 +20,7 @@
 10. The search behind a refusal never overflows.
 11. A margin never uncovers a pixel that's masked without it.
 12. With no margin, or a margin of 0, my files and reports are as they were before `--margin`.
+13. A list whose last line was cut short never replaces the guider's file.
 
 ## Other rules
 - The format in legacy/bpr.h sets the limits: 8 rectangles for each amplifier, 255 amplifiers, and
@@ -42,4 +43,3 @@
 - The order of the defect list's lines changes neither the new writer's file nor `write`'s report.
 - `write` refuses an --out that is one of its inputs, and saves the file before it prints the report.
 - If the new writer refuses, `compare` prints just the old writer's rows, and exits with 1.
-- An empty defect list gives a file that masks nothing.

@@ -45,6 +45,10 @@ The defect list has lines `bad X Y` and `protect X Y`. A bad pixel is masked eve
     bad 700 300-1023
     protect 200-263 200-263
 
+The list has to end with LF, unlike the camera file. One that doesn't, or that's empty, is refused as
+cut short, unless it has another mistake to report. **A cut between lines can't be noticed,** and
+leaves the later defects unmasked. For a night with no defects, give a comment or a blank line.
+
 ## Guide boxes
 
 If you have more possible guide stars than you need, give each a line `guide NAME RANK X Y` in the
@@ -115,7 +119,7 @@ good pixel in a protected area.
 **Proved,** for the camera and the list that you name, and with any margin:
 - If the inputs are accepted, no line of them is dropped or misread, and nothing is added. A line
   here ends at LF or CR LF. No two amplifiers overlap, every bad pixel is on one, and no two boxes
-  share a name.
+  share a name. The list ends with LF.
 - `write` saves only to `--out`, and only a file that keeps the three rules. `compare` never saves.
 - badpix says that your defects don't fit, with exit code 1, only if no file at all could keep the
   three rules. If one could, the writer works one out, with no panic or overflow. That the command

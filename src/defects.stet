@@ -97,6 +97,7 @@ fn Defects.add_line(edit self, line: Str, sensor: [Rect], edit box_names: Set<Te
 // Reads lines such as "bad 17 0-2047", "protect 500-599 500-599" and "guide vega 1 0-63 0-63".
 pub fn Defects.parse(text: Str, camera: Camera) -> Defects {
   claim if succeeds { result.are_listed_in(text.lines()) and result.are_on(camera) }
+  claim if succeeds { text.ends_with("\n") }
 
   sensor = camera.amplifiers.map(amplifier => amplifier.area)
   var defects = Defects {}, box_names = Set<Text>()
@@ -108,6 +109,11 @@ pub fn Defects.parse(text: Str, camera: Camera) -> Defects {
     defects.add_line(line, sensor, edit box_names) catch problem {
       fail InvalidLine { number: index + 1, problem }
     }
+  }
+
+  // This comes last, so that any other mistake is the one that's reported.
+  if not text.ends_with("\n") {
+    fail InvalidLine { number: max(lines.size, 1), problem: :cut_short }
   }
 
   defects

@@ -15,7 +15,24 @@ fn parse(text: Str) -> Defects {
 test "a list has pixels, ranges and comments" {
   expect parse("\u{feff}bad 3 4 # hot\r\n\n  protect\t1-2 0-9\nbad 0-19 7\n")
     == Defects { bad: [pixel(3, 4), rect(0, 19, 7, 7)], protected: [rect(1, 2, 0, 9)] }
-  expect parse("") == Defects {}
+  expect parse("\n") == Defects {}
+}
+
+test "a list that doesn't end with LF was cut short" {
+  expect parse(each("", "\u{feff}", " ", "# tonight", "bad 1 1\r")) fails InvalidLine {
+    number: 1,
+    problem: :cut_short,
+  }
+
+  expect parse("bad 1 1\n\n{each("bad 2 2", "#", " ", "\r")}") fails InvalidLine {
+    number: 3,
+    problem: :cut_short,
+  }
+}
+
+test "another mistake comes before a list that was cut short" {
+  expect parse("bad 1 1\nbad 2") fails InvalidLine { number: 2, problem: :not_a_defect }
+  expect parse("hot 1 1\nbad 2 2") fails InvalidLine { number: 1, problem: :unknown_keyword }
 }
 
 test "a mistake in a list is reported with its line" {
@@ -28,7 +45,7 @@ test "a mistake in a list is reported with its line" {
 test "a comment can't swallow the lines after a lone carriage return" {
   text = each("# tonight\rbad 1 1\r", "bad 1 1 # hot\rbad 2 2\n", "bad 1 1\rbad 2 2")
   expect parse(text) fails InvalidLine { number: 1, problem: :other_line_break }
-  expect parse("bad 1 1 # hot\r\r\nbad 2 2\r").bad == [pixel(1, 1), pixel(2, 2)]
+  expect parse("bad 1 1 # hot\r\r\nbad 2 2\r\n").bad == [pixel(1, 1), pixel(2, 2)]
 }
 
 test "a comment can't swallow the line after a Unicode line separator" {
@@ -49,13 +66,13 @@ test "a bad pixel has to be on an amplifier" {
 }
 
 test "a protected area may span a gap or an edge, but can't miss the sensor" {
-  expect parse("protect 15-40 0-20").protected == [rect(15, 40, 0, 20)]
+  expect parse("protect 15-40 0-20\n").protected == [rect(15, 40, 0, 20)]
   expect parse("protect 20-21 0-9") fails InvalidLine { problem: :protected_off_sensor, .. }
 }
 
 test "a guide box has a name, a rank and an area, which may overlap anything" {
   expect parse(
-    "guide vega 65535 15-40 0-20\nbad 16 1\nguide Vega 01 16 1 # faint\nguide A 1 16 1"
+    "guide vega 65535 15-40 0-20\nbad 16 1\nguide Vega 01 16 1 # faint\nguide A 1 16 1\n"
   ).boxes
     == [
       GuideBox { name: "vega", rank: 65_535, area: rect(15, 40, 0, 20) },
@@ -111,7 +128,7 @@ test "every list without a mistake is accepted" (
   lines += protected.map(area => any_spelling("protect", area))
   lines += boxes.map(box => any_spelling("guide {box.name} {box.rank}", box.area))
   camera = one_amplifier(rect(0, 65_535, 0, 65_535))
-  expect Defects.parse(lines.join(""), camera) == Defects { bad, protected, boxes }
+  expect Defects.parse("# tonight\n{lines.join("")}", camera) == Defects { bad, protected, boxes }
 }
 
 test "wherever a list is cut, it's refused unless the cut is between lines" (

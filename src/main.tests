@@ -28,6 +28,7 @@ const tonight = """
   bad 25 25
   bad 30 30
   bad 35 35
+
   """
 
 fn with_tool(scene: fn()) {
@@ -143,14 +144,14 @@ test "whatever fails, the guider has the last file or the new one" with scenario
 
 test "two operators who write at once leave one whole file" with scenarios {
   with_tool(() => {
-    write_file("other", "bad 70 7")
+    write_file("other", "bad 70 7\n")
     check_concurrent("write camera list -o out", "write camera other -o out")
   })
 }
 
 test "compare shows what the old reader makes of each writer's file" with scenarios {
   with_tool(() => {
-    write_file("list", "{tonight}\nprotect 31-32 33")
+    write_file("list", "{tonight}protect 31-32 33\n")
     stdout = """
       amplifier  writer  rectangles  missed  sacrificed  protected
       A          old              8       0          34          2
@@ -188,7 +189,7 @@ fn write_inputs(camera: Camera, defects: Defects) {
   protected = defects.protected.map(area => "protect {spans(area)}")
   guides = defects.boxes.map(box => "guide {box.name} {box.rank} {spans(box.area)}")
   write_file("camera", amplifiers.join("\n"))
-  write_file("list", (protected + guides + bad).join("\n"))
+  write_file("list", (protected + guides + bad).join("\n") + "\n")
 }
 
 // Returns each line with single spaces between its cells.
@@ -278,7 +279,8 @@ test "what's printed is what the old reader finds in the files" (corners: [Corne
 // Lists these lines, and nine bad pixels in a row, of which two have to be joined.
 fn write_row_of_nine(lines: Str) {
   write_file("camera", "amplifier A 0-49 0-9 lower-left")
-  write_file("list", lines + [0, 2, 5, 9, 14, 20, 27, 35, 44].map(x => "\nbad {x} 5").join(""))
+  row = [0, 2, 5, 9, 14, 20, 27, 35, 44].map(x => "bad {x} 5\n").join("")
+  write_file("list", "{lines}\n{row}")
 }
 
 const three_stars = "guide altair 10 15-19 4-6\nguide deneb 2 14-44 4-6\nguide vega 1 0-14 4-6"
@@ -529,7 +531,7 @@ const two_strips = "amplifier A 0-49 0-9 lower-left\namplifier B 50-99 0-9 upper
 test "a margin grows each rectangle, and its good pixels are sacrificed" with scenarios {
   with_tool(() => {
     write_file("camera", one_strip)
-    write_file("list", "bad 10 5\nbad 30 3-9")
+    write_file("list", "bad 10 5\nbad 30 3-9\n")
     stdout = """
       amplifier  sensor x  sensor y  own x  own y  good pixels
       A          9-11      4-6       9-11   4-6              8
@@ -547,7 +549,7 @@ test "a margin grows each rectangle, and its good pixels are sacrificed" with sc
 test "a margin stops at its amplifier's edges" with scenarios {
   with_tool(() => {
     write_file("camera", two_strips)
-    write_file("list", "bad 0 0\nbad 49 5\nbad 60 1")
+    write_file("list", "bad 0 0\nbad 49 5\nbad 60 1\n")
     stdout = """
       amplifier  sensor x  sensor y  own x  own y  good pixels
       A          0-2       0-2       0-2    0-2              8
@@ -612,7 +614,7 @@ test "compare gives the old writer no margin" with scenarios {
 test "rectangles that a margin makes the same stay separate" with scenarios {
   with_tool(() => {
     write_file("camera", two_strips)
-    write_file("list", "bad 60 1\nbad 90 7")
+    write_file("list", "bad 60 1\nbad 90 7\n")
     stdout = """
       amplifier  sensor x  sensor y  own x  own y  good pixels
       B          50-99     0-9       0-49   0-9            498
@@ -631,7 +633,7 @@ test "rectangles that a margin makes the same stay separate" with scenarios {
 test "a margin of 0 grows nothing" with scenarios {
   with_tool(() => {
     write_file("camera", one_strip)
-    write_file("list", "bad 10 5")
+    write_file("list", "bad 10 5\n")
     stdout = """
       amplifier  sensor x  sensor y  own x  own y  good pixels
       A          10        5         10     5                0
@@ -648,7 +650,7 @@ test "a margin of 0 grows nothing" with scenarios {
 test "a margin stops short of the good pixels in a protected area or a kept box" with scenarios {
   with_tool(() => {
     write_file("camera", one_strip)
-    write_file("list", "bad 10 5\nprotect 12-15 0-9\nbad 30 5\nguide vega 1 25-35 5-9")
+    write_file("list", "bad 10 5\nprotect 12-15 0-9\nbad 30 5\nguide vega 1 25-35 5-9\n")
     stdout = """
       amplifier  sensor x  sensor y  own x  own y  good pixels
       A          8-11      3-7       8-11   3-7             19

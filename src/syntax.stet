@@ -18,6 +18,7 @@ pub table Problem       | message: LogLine {
   bad_off_sensor        | "a bad pixel here isn't on any amplifier"
   protected_off_sensor  | "none of this area is on an amplifier"
   other_line_break      | "a line has to end with LF or CR LF, and not with CR alone or another break"
+  cut_short             | "the list may have been cut short, since it doesn't end with LF"
 }
 
 pub data InvalidLine { number: Int, problem: Problem }
