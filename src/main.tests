@@ -491,6 +491,51 @@ test "a list with no boxes keeps none" with scenarios {
   })
 }
 
+test "a box that's all bad doesn't meet a need" with scenarios {
+  with_tool(() => {
+    write_file("camera", tall_amplifier)
+    write_file("list", "bad 90-140 490-540\nguide v 1 100-131 500-531\n")
+    expect run_command("write camera list -o out --need 1")
+      == failure(4, "too few guide boxes: 0 kept, 1 needed; no box was dropped; blind: v")
+    expect read_file("out") == "last night's"
+  })
+}
+
+test "a box is blind unless more than half of it is good pixels on amplifiers" with scenarios {
+  with_tool(() => {
+    write_file("camera", one_strip)
+    write_file(
+      "list",
+      """
+        bad 0-1 0-3
+        guide half 1 0-3 0-3
+        guide most 2 0-4 0-3
+        guide edge 3 48-51 0-3
+        guide corner 4 47-51 5-9
+
+        """,
+    )
+    stdout = """
+      amplifier  sensor x  sensor y  own x  own y  good pixels
+      A          0-1       0-3       0-1    0-3              0
+
+      amplifier  rectangles  sacrificed
+      A                   1           0
+      total               1           0
+
+      box     rank  state  bad  sacrificed
+      half       1  blind    8           0
+      most       2  kept     8           0
+      edge       3  blind    0           0
+      corner     4  kept     0           0
+
+      """
+    expect run_command("write camera list -o out --need 2") == CommandResult { stdout }
+    expect run_command("write camera list -o out --need 3")
+      == failure(4, "too few guide boxes: 2 kept, 3 needed; no box was dropped; blind: half, edge")
+  })
+}
+
 test "a need that's met changes nothing" with scenarios {
   need = each("0", "1", "002")
   with_tool(() => {
