@@ -6,6 +6,7 @@ import ./defects { Defects, GuideBox }
 import ./file_format { masks }
 import ./geometry { Rect, covers }
 import ./margins { Margin }
+import ./tally { count_on, count_pixels }
 import ./writer { is_crowded, is_fit }
 
 pub data Verdict { box: GuideBox, is_kept: Bool }
@@ -18,6 +19,12 @@ spec fn spares(file: [u8], box: GuideBox, camera: Camera, bad: [Rect]) -> Bool {
   every x: Int, y: Int {
     if masks(camera, file, x, y) and box.area.has(x, y) { covers(bad, x, y) }
   }
+}
+
+// More than half of the box's pixels, as listed, are good pixels on amplifiers.
+pub spec fn is_mostly_good(box: GuideBox, camera: Camera, bad: [Rect]) -> Bool {
+  2 * count_on(camera.amplifiers, box.area, (x, y) => not covers(bad, x, y))
+    > count_pixels(box.area, (_, _) => true)
 }
 
 // The file keeps the rules of SPEC.md, and spares each of these boxes that's kept.

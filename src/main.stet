@@ -29,8 +29,8 @@ claim before io.save(path, saved) {
 }
 
 // What's saved spares each box that's kept, no box was dropped that needn't be, and at least as
-// many are kept as the command line asked for. The boxes have passed their check through the old
-// reader.
+// many as the command line asked for are kept and mostly good. The boxes have passed their check
+// through the old reader.
 claim before io.save(_, saved) {
   any cli.read<Command>(_, _, _, _, _) returned command {
     command is :write(camera_file, defects_file, output)
@@ -38,7 +38,9 @@ claim before io.save(_, saved) {
         plan.file == saved
           and were_read(camera, defects, camera_file, defects_file)
           and plan.is_right(camera, defects)
-          and plan.verdicts.count(verdict => verdict.is_kept) >= value_of_digits(output.need, 10)
+          and plan.verdicts.count(verdict => {
+            verdict.is_kept and boxes.is_mostly_good(verdict.box, camera, defects.bad)
+          }) >= value_of_digits(output.need, 10)
       }
   }
 }

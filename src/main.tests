@@ -456,7 +456,8 @@ test "the boxes' rows are the model's, with what the old reader finds in the fil
     for index, (box, is_kept) in verdicts {
       bad = pixels(defects.bad).intersection(pixels([box.area])).size
       sacrificed = pixel_counts(mask, box.area, defects).1
-      state = if is_kept { "kept" } else { "dropped" }
+      is_blind = slow_model.is_blind(box, camera, defects)
+      state = if not is_kept { "dropped" } else if is_blind { "blind" } else { "kept" }
       expect written.last_items(verdicts.size)[index]
         == "{box.name} {box.rank} {state} {bad} {sacrificed}"
       expect compared.last_items(2 * (verdicts.size - index))[..2] == [
@@ -488,6 +489,26 @@ test "a list with no boxes keeps none" with scenarios {
     expect run_command("write camera list -o out --need 1")
       == failure(4, "too few guide boxes: 0 kept, 1 needed; no box was dropped")
     expect run_command("write camera list -o out --need 0").exit_code == 0
+  })
+}
+
+test "a need is met just if that many boxes are kept and not blind" (
+  corners: [Corner; 4],
+  seed: u64,
+) with scenarios {
+  camera = quadrants(corners)
+  defects = starry_night(seed)
+  kept = slow_model.verdicts(camera, defects).filter(entry => entry.1).map(entry => entry.0)
+  blind = kept.filter(box => slow_model.is_blind(box, camera, defects)).map(box => box.name)
+  usable = kept.size - blind.size
+  with_tool(() => {
+    write_inputs(camera, defects)
+    refused = run_command("write camera list -o out --need {usable + 1}")
+    expect refused.exit_code == 4 and read_file("out") == "last night's"
+    expect refused.stderr.contains(": {usable} kept, ")
+    expect refused.stderr.trim().cut_text("; blind: ").1
+      == if blind.is_empty() { none } else { blind.join(", ") }
+    expect run_command("write camera list -o out --need {usable}").exit_code == 0
   })
 }
 

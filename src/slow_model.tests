@@ -66,6 +66,13 @@ pub fn verdicts(camera: Camera, defects: Defects) -> List<(GuideBox, Bool)> {
   decided
 }
 
+// Says whether a box would be blind if it were kept.
+pub fn is_blind(box: GuideBox, camera: Camera, defects: Defects) -> Bool {
+  good = pixels(camera.amplifiers.map(each => each.area)).difference(pixels(defects.bad))
+  listed = pixels([box.area])
+  listed.intersection(good).size <= listed.difference(good).size
+}
+
 // Moves each side out by a pixel, `margin` times over, if that adds only allowed pixels.
 pub fn grown(start: Rect, margin: Int, allowed: Set<(Int, Int)>) -> Rect {
   var left: Int = start.left, right: Int = start.right

@@ -43,7 +43,7 @@ spec fn count_in_row(area: Rect, y: Int, test: fn(Int, Int) -> Bool) -> Int {
   range_list(area.left, area.right + 1).count(x => test(x, y))
 }
 
-spec fn count_pixels(area: Rect, test: fn(Int, Int) -> Bool) -> Int {
+pub spec fn count_pixels(area: Rect, test: fn(Int, Int) -> Bool) -> Int {
   range_list(area.bottom, area.top + 1).sum(y => count_in_row(area, y, test))
 }
 
