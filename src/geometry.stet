@@ -25,6 +25,8 @@ pub fn Rect.pixel_count(self) -> Int { @width() * @height() }
 
 // A pixel counts once for each rectangle that holds it. No list is long enough to overflow an i128.
 pub fn total_pixels(rects: [Rect]) -> i128 {
+  claim result == rects.sum(rect => rect.pixel_count())
+
   var total: i128 = 0
   for rect in rects { total += rect.pixel_count() }
 
@@ -35,6 +37,10 @@ pub spec fn Rect.has(self, x: Int, y: Int) -> Bool { @left <= x <= @right and @b
 
 pub spec fn covers(rects: [Rect], x: Int, y: Int) -> Bool {
   any rect in rects { rect.has(x, y) }
+}
+
+pub spec fn times_covered(rects: [Rect], x: Int, y: Int) -> Int {
+  rects.count(rect => rect.has(x, y))
 }
 
 pub spec fn covers_all(rects: [Rect], others: [Rect]) -> Bool {
@@ -174,17 +180,27 @@ spec fn is_uncut(parts: [(Rect, List<Rect>)], x: Int, y: Int) -> Bool {
   any entry in parts { entry.0.has(x, y) and not covers(entry.1, x, y) }
 }
 
+spec fn times_pending(parts: [(Rect, List<Rect>)], x: Int, y: Int) -> Int {
+  parts.count(entry => entry.0.has(x, y))
+}
+
 // Returns this rectangle's pixels that are in none of the holes, as rectangles that don't overlap.
 pub fn Rect.without(self, holes: [Rect]) -> List<Rect> {
   claim every x: Int, y: Int {
     covers(result, x, y) == (@has(x, y) and not covers(holes, x, y))
   }
 
+  claim every x: Int, y: Int { times_covered(result, x, y) <= 1 }
+
   var kept = List<Rect>()
   var pending: List<(Rect, List<Rect>)> = [(self, @clip(holes).sorted())]
   while pending.pop() is some((part, inside)) {
     invariant every x: Int, y: Int {
       (covers(kept, x, y) or is_uncut(pending, x, y)) == (@has(x, y) and not covers(holes, x, y))
+    }
+
+    invariant every x: Int, y: Int {
+      times_covered(kept, x, y) + times_pending(pending, x, y) <= 1
     }
 
     invariant every entry in pending {
@@ -203,8 +219,15 @@ pub fn Rect.without(self, holes: [Rect]) -> List<Rect> {
       covers(around, x, y) == (part.has(x, y) and not hole.has(x, y))
     }
 
+    prove every x: Int, y: Int { times_covered(around, x, y) <= Int(part.has(x, y)) }
+
     spec waiting = pending
     for index, rest in around {
+      invariant every x: Int, y: Int {
+        times_pending(pending, x, y)
+          == times_pending(waiting, x, y) + times_covered(around[..index], x, y)
+      }
+
       invariant every x: Int, y: Int {
         is_uncut(pending, x, y)
           == (is_uncut(waiting, x, y)

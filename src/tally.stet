@@ -3,7 +3,7 @@ part proofs/tally
 
 import ./camera { Amplifier, Camera }
 import ./defects { Defects }
-import ./geometry { Rect, covers }
+import ./geometry { Rect, covers, times_covered }
 
 // Which pixels are masked in one area of the sensor, with the bottom row first.
 pub data Window { area: Rect, rows: List<List<Bool>> }
@@ -94,7 +94,7 @@ pub spec fn shows(rows: [List<Bool>], area: Rect, masked: [Rect]) -> Bool {
   }
 }
 
-proof fn same_count(area: Rect, one: fn(Int, Int) -> Bool, other: fn(Int, Int) -> Bool) {
+pub proof fn same_count(area: Rect, one: fn(Int, Int) -> Bool, other: fn(Int, Int) -> Bool) {
   require every x: Int, y: Int {
     if area.has(x, y) { one(x, y) == other(x, y) }
   }

@@ -1,4 +1,4 @@
-// Why an area's pixels can be counted an amplifier at a time.
+// Why an area's pixels can be counted a rectangle or an amplifier at a time.
 part of tally
 
 proof fn counts_add_up<T: Exact>(
@@ -36,6 +36,64 @@ proof fn count_within(area: Rect, part: Rect, test: fn(Int, Int) -> Bool) {
   prove range_list(part.top + 1, area.top + 1).sum(y => count_in_row(area, y, test)) == 0
 }
 
+pub proof fn count_of_two(
+  area: Rect,
+  whole: fn(Int, Int) -> Bool,
+  one: fn(Int, Int) -> Bool,
+  other: fn(Int, Int) -> Bool,
+) {
+  require every x: Int, y: Int {
+    if area.has(x, y) { Int(whole(x, y)) == Int(one(x, y)) + Int(other(x, y)) }
+  }
+
+  claim count_pixels(area, whole) == count_pixels(area, one) + count_pixels(area, other)
+
+  prove every y in area.bottom..area.top + 1 {
+    count_in_row(area, y, whole) == count_in_row(area, y, one) + count_in_row(area, y, other)
+  } by {
+    counts_add_up(
+      range_list(area.left, area.right + 1),
+      x => whole(x, y),
+      x => one(x, y),
+      x => other(x, y),
+    )
+  }
+}
+
+pub proof fn count_of_all(area: Rect) {
+  claim count_pixels(area, (_, _) => true) == area.pixel_count()
+
+  prove every y: Int { count_in_row(area, y, (_, _) => true) == area.width() }
+}
+
+// Rectangles that don't overlap hold the sum of their pixels.
+pub proof fn count_of_parts(area: Rect, parts: [Rect]) {
+  require every x: Int, y: Int { times_covered(parts, x, y) <= Int(area.has(x, y)) }
+  claim count_pixels(area, (x, y) => covers(parts, x, y)) == parts.sum(part => part.pixel_count())
+
+  if parts.last() is some(last) {
+    earlier = parts[..parts.size - 1]
+    prove every x: Int, y: Int {
+      times_covered(parts, x, y) == times_covered(earlier, x, y) + Int(last.has(x, y))
+    }
+
+    count_of_parts(area, earlier)
+    count_of_two(
+      area,
+      (x, y) => covers(parts, x, y),
+      (x, y) => covers(earlier, x, y),
+      (x, y) => last.has(x, y),
+    )
+    count_within(area, last, (x, y) => last.has(x, y))
+    same_count(last, (x, y) => last.has(x, y), (_, _) => true)
+    count_of_all(last)
+  } else {
+    prove every y: Int {
+      count_in_row(area, y, (x, row) => covers(parts, x, row)) == 0
+    }
+  }
+}
+
 // The amplifier at this position adds the count for its part of the area, and nothing else.
 spec fn adds_its_part(area: Rect, camera: Camera, index: Size, test: fn(Int, Int) -> Bool) -> Bool {
   index < camera.amplifiers.size
@@ -54,18 +112,12 @@ proof fn count_on_one_more(area: Rect, camera: Camera, index: Size, test: fn(Int
 
   (earlier, so_far) = (camera.amplifiers[..index], camera.amplifiers[..index + 1])
   if camera.amplifiers[index].area.intersection(area) is some(part) {
-    prove every y in area.bottom..area.top + 1 {
-      count_in_row(area, y, (x, row) => is_on(so_far, x, row) and test(x, row))
-        == count_in_row(area, y, (x, row) => is_on(earlier, x, row) and test(x, row))
-          + count_in_row(area, y, (x, row) => part.has(x, row) and test(x, row))
-    } by {
-      counts_add_up(
-        range_list(area.left, area.right + 1),
-        x => is_on(so_far, x, y) and test(x, y),
-        x => is_on(earlier, x, y) and test(x, y),
-        x => part.has(x, y) and test(x, y),
-      )
-    }
+    count_of_two(
+      area,
+      (x, y) => is_on(so_far, x, y) and test(x, y),
+      (x, y) => is_on(earlier, x, y) and test(x, y),
+      (x, y) => part.has(x, y) and test(x, y),
+    )
 
     count_within(area, part, (x, y) => part.has(x, y) and test(x, y))
     same_count(part, (x, y) => part.has(x, y) and test(x, y), test)
