@@ -15,8 +15,8 @@
 6. A run that's refused or interrupted never leaves the guider a damaged file.
 7. A box is dropped only if no file could spare it along with my protected areas and the boxes kept
    before it.
-8. No good pixel is masked in a box shown as kept, and each box's counts are exact.
-9. If fewer boxes are kept than I need, the guider's last file is untouched.
+8. No good pixel is masked in a box shown as kept or blind, and each box's counts are exact.
+9. If fewer boxes are kept than I need, not counting blind ones, the guider's last file is untouched.
 10. The search behind a refusal never overflows.
 11. A margin never uncovers a pixel that's masked without it.
 12. With no margin, or a margin of 0, my files and reports are as they were before `--margin`.
@@ -39,6 +39,7 @@
 - A margin may cover bad pixels in a protected area or a kept box, since only good ones stop it.
 - A line with an unknown keyword is told all three forms. A `bad` or `protect` line with the wrong
   number of words is told just those two.
+- The number kept in --need's message leaves out blind boxes.
 - A list with no boxes gets no table of boxes, and keeps 0 of them, so `--need 1` exits with 4.
 - The order of the defect list's lines changes neither the new writer's file nor `write`'s report.
 - `write` refuses an --out that is one of its inputs, and saves the file before it prints the report.

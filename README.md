@@ -87,11 +87,18 @@ So `write` can't spare both vega and deneb, and its report ends with:
 once in each box that holds it. `compare` ends with what each writer sacrificed in each box. The old
 writer ignores boxes, and the `protected` column counts only `protect` areas.
 
+A box that would be kept is shown as `blind`, unless more than half of its pixels, as listed, are good
+pixels on amplifiers. A blind box doesn't count for `--need`. In every other way it's a kept box, here
+and below.
+
 For an unattended run, give `write` the option `--need N`. If fewer than N boxes are kept, it leaves
-the last file as it was, prints no report and exits with 4. N never changes which boxes are kept, and
-exit codes 1 and 2 come first. With `--need 3`, the list above gives:
+the last file as it was, prints no report and exits with 4. Overlapping boxes each count, even if
+they're one area under two names. N never changes which boxes are kept, and exit codes 1 and 2 come
+first. With `--need 3`, the list above gives:
 
     badpix: too few guide boxes: 2 kept, 3 needed; dropped: deneb
+
+If any boxes are blind, the message ends with `; blind: ` and their names.
 
 ## A margin
 
@@ -125,9 +132,10 @@ good pixel in a protected area.
   three rules. If one could, the writer works one out, with no panic or overflow. That the command
   then goes on to save it is only tested.
 - `write` shows every box once, by rank and name. The saved file masks no good pixel in a box that's
-  shown as kept. A box is shown as dropped only if no file could spare it along with the protected
-  areas and the boxes kept before it.
-- Nothing is saved if fewer boxes are kept than `--need` asks for.
+  shown as kept or blind. A box is shown as dropped only if no file could spare it along with the
+  protected areas and the boxes kept before it. Any other is shown as kept if more than half of it is
+  good pixels on amplifiers, and as blind if not.
+- Nothing is saved if fewer boxes are kept than `--need` asks for, not counting blind ones.
 - A margin never uncovers a pixel that's masked without it, and never changes which boxes are kept.
 - The saved file masks just the rectangles that you'd get with no margin, each grown by `--margin`. A
   side moves less, or not at all, only if it's against its amplifier's edge, or against a good pixel in

@@ -203,13 +203,13 @@ pub fn verify_boxes(camera: Camera, defects: Defects, plan: Plan) -> List<BoxCou
       verdict = plan.verdicts[index]
       count.box == verdict.box
         and count.is_faithful(camera, defects)
-        and if verdict.is_kept { count.sacrificed == 0 }
+        and if verdict.state.is_spared { count.sacrificed == 0 }
     }
   }
 
   counts = read_back_boxes(camera, defects, plan.file)
   for index, verdict in plan.verdicts {
-    if verdict.is_kept and counts[index].sacrificed != 0 { fail Fault.masks_kept_box }
+    if verdict.state.is_spared and counts[index].sacrificed != 0 { fail Fault.masks_kept_box }
   }
 
   counts

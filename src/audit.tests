@@ -42,15 +42,15 @@ test "every row is counted once, however many calls it takes" {
   expect total(findings).sacrificed == 2 * height - 1
 }
 
-test "a file that masks a good pixel in a box is refused only if the box is kept" {
+test "a file that masks a good pixel in a box is refused unless the box is dropped" {
   box = GuideBox { name: "vega", rank: 1, area: rect(0, 11, 0, 2) }
   defects = Defects { ..listed, boxes: [box] }
   file = file_of([rect(11, 13, 1, 3)])
   expect verify_boxes(guider, defects, Plan {
     file,
-    verdicts: [Verdict { box, is_kept: true }],
+    verdicts: [Verdict { box, state: each(:kept, :blind) }],
   }) fails :masks_kept_box
 
-  expect verify_boxes(guider, defects, Plan { file, verdicts: [Verdict { box, is_kept: false }] })
+  expect verify_boxes(guider, defects, Plan { file, verdicts: [Verdict { box, state: :dropped }] })
     == [BoxCount { box, bad: 1, sacrificed: 1 }]
 }

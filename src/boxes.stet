@@ -1,4 +1,5 @@
 // Decides which guide boxes to keep, and has the writer spare them.
+import ./areas
 import ./camera { Camera }
 import ./cover
 import ./defect_file { slots_per_amplifier }
@@ -9,7 +10,14 @@ import ./margins { Margin }
 import ./tally { count_on, count_pixels }
 import ./writer { is_crowded, is_fit }
 
-pub data Verdict { box: GuideBox, is_kept: Bool }
+// A blind box has too few good pixels to guide on. In every other way it's a kept one.
+pub table State | is_spared: Bool {
+  kept          | true
+  blind         | true
+  dropped       | false
+}
+
+pub data Verdict { box: GuideBox, state: State }
 
 // A file, and what became of each box, with the most wanted first.
 pub data Plan { file: List<u8>, verdicts: List<Verdict> }
@@ -27,20 +35,28 @@ pub spec fn is_mostly_good(box: GuideBox, camera: Camera, bad: [Rect]) -> Bool {
     > count_pixels(box.area, (_, _) => true)
 }
 
-// The file keeps the rules of SPEC.md, and spares each of these boxes that's kept.
+// The file keeps the rules of SPEC.md, and spares each of these boxes that's kept or blind.
 spec fn honors(file: [u8], verdicts: [Verdict], camera: Camera, defects: Defects) -> Bool {
   is_fit(file, camera, defects) and every verdict in verdicts {
-    if verdict.is_kept { spares(file, verdict.box, camera, defects.bad) }
+    if verdict.state.is_spared { spares(file, verdict.box, camera, defects.bad) }
   }
 }
 
 // No file could spare a dropped box along with the protected areas and the boxes kept before it.
 spec fn are_drops_forced(verdicts: [Verdict], camera: Camera, defects: Defects) -> Bool {
   every index, verdict in verdicts {
-    verdict.is_kept or every file: List<u8> {
+    verdict.state.is_spared or every file: List<u8> {
       not (honors(file, verdicts[..index], camera, defects)
         and spares(file, verdict.box, camera, defects.bad))
     }
+  }
+}
+
+// A box that isn't dropped is shown as kept just if it's mostly good, and otherwise as blind.
+spec fn are_blind_ones_marked(verdicts: [Verdict], camera: Camera, defects: Defects) -> Bool {
+  every verdict in verdicts {
+    verdict.state is :dropped
+      or (verdict.state is :kept) == is_mostly_good(verdict.box, camera, defects.bad)
   }
 }
 
@@ -56,6 +72,7 @@ spec fn are_ranked(boxes: [GuideBox], listed: [GuideBox]) -> Bool {
 pub spec fn Plan.is_right(self, camera: Camera, defects: Defects) -> Bool {
   are_ranked(@verdicts.map(verdict => verdict.box), defects.boxes)
     and honors(@file, @verdicts, camera, defects)
+    and are_blind_ones_marked(@verdicts, camera, defects)
     and if camera.has_no_overlap() { are_drops_forced(@verdicts, camera, defects) }
 }
 
@@ -112,9 +129,10 @@ pub fn is_margin_harmless(camera: Camera, defects: Defects, margin: Margin) -> P
   proof_only(wide.verdicts == plain.verdicts and uncovers_nothing)
 }
 
-// Returns each box's verdict, and the defects with the kept boxes among the protected areas.
+// Returns each box's verdict, and the defects with the spared boxes among the protected areas.
 fn decide(camera: Camera, defects: Defects) -> (List<Verdict>, Defects) {
   claim if camera.has_no_overlap() { are_drops_forced(result.0, camera, defects) }
+  claim are_blind_ones_marked(result.0, camera, defects)
 
   var verdicts = List<Verdict>(), with_kept = copy defects
   boxes = ranked(defects.boxes)
@@ -123,7 +141,7 @@ fn decide(camera: Camera, defects: Defects) -> (List<Verdict>, Defects) {
     invariant every x: Int, y: Int {
       covers(with_kept.protected, x, y)
         == (covers(defects.protected, x, y)
-          or any verdict in verdicts { verdict.is_kept and verdict.box.area.has(x, y) })
+          or any verdict in verdicts { verdict.state.is_spared and verdict.box.area.has(x, y) })
     }
 
     // A later box never undoes the reason for an earlier drop.
@@ -136,11 +154,32 @@ fn decide(camera: Camera, defects: Defects) -> (List<Verdict>, Defects) {
       if honors(file, verdicts, camera, defects) { is_fit(file, camera, with_kept) }
     }
 
-    is_kept = protect_if_possible(edit with_kept, box, camera)
-    verdicts.push(Verdict { box, is_kept })
+    state: State = if not protect_if_possible(edit with_kept, box, camera) {
+      :dropped
+    } else if is_blind(box, camera, defects.bad) {
+      :blind
+    } else {
+      :kept
+    }
+
+    verdicts.push(Verdict { box, state })
   }
 
   (verdicts, with_kept)
+}
+
+fn is_blind(box: GuideBox, camera: Camera, bad: [Rect]) -> Bool {
+  claim result == not is_mostly_good(box, camera, bad)
+
+  off_sensor = box.area.without(camera.amplifiers.map(amplifier => amplifier.area))
+  useless = off_sensor + box.area.clip(bad)
+  proof tally.count_of_all(box.area)
+  proof tally.same_count(
+    box.area,
+    (x, y) => not covers(useless, x, y),
+    (x, y) => tally.is_on(camera.amplifiers, x, y) and not covers(bad, x, y),
+  )
+  areas.count_outside(box.area, useless) <= box.area.pixel_count() / 2
 }
 
 // Each amplifier has its own slots, so only those that the box touches have a say.

@@ -1,5 +1,5 @@
 import random
-import ./camera { Corner }
+import ./camera { Amplifier, Corner }
 import ./legacy { Mask }
 import ./samples {
   Small, crowded_night, masked_pixels, one_amplifier, pixel, pixels, quadrants, rect, starry_night,
@@ -8,7 +8,7 @@ import ./slow_model
 import ./writer { TooFewSlots }
 
 fn kept_names(plan: Plan) -> List<Text> {
-  plan.verdicts.filter(verdict => verdict.is_kept).map(verdict => verdict.box.name)
+  plan.verdicts.filter(verdict => verdict.state.is_spared).map(verdict => verdict.box.name)
 }
 
 test "boxes go by rank, and then by the bytes of their names" {
@@ -35,6 +35,20 @@ test "one wanted box outweighs any number of later ones" {
     == ["first", "all-bad", "protected"]
 }
 
+test "a box's pixels in a gap aren't good, and a bad one that's listed twice counts once" {
+  amplifiers = [rect(0, 3, 0, 0), rect(6, 9, 0, 0)].map(area => Amplifier {
+    name: "A{area.left}",
+    area,
+    corner: :lower_left,
+  })
+
+  boxes = [rect(2, 5, 0, 0), rect(2, 6, 0, 0), rect(3, 7, 0, 0), rect(3, 9, 0, 0)].map(
+    area => GuideBox { name: "{area.left}-{area.right}", rank: 1, area }
+  )
+  plan = make_plan(Camera { amplifiers }, Defects { bad: [pixel(7, 0), pixel(7, 0)], boxes })
+  expect plan.verdicts.map(verdict => verdict.state) == [:blind, :kept, :blind, :kept]
+}
+
 test "the model's boxes are kept, and the file is as if they were protected" (
   corners: [Corner; 4],
   seed: u64,
@@ -43,7 +57,7 @@ test "the model's boxes are kept, and the file is as if they were protected" (
   defects = starry_night(seed)
   expected = slow_model.verdicts(camera, defects)
   plan = make_plan(camera, defects)
-  expect plan.verdicts.map(verdict => (verdict.box, verdict.is_kept)) == expected
+  expect plan.verdicts.map(verdict => (verdict.box, verdict.state.is_spared)) == expected
 
   kept = expected.filter(((_, is_kept)) => is_kept).map(((box, _)) => box.area)
   expect plan.file
@@ -95,7 +109,7 @@ test "a margin grows the same rectangles in the same order, and spares what they
   (plain, wide) = (make_plan(camera, defects), make_plan(camera, defects, margin))
   expect wide.verdicts == plain.verdicts
 
-  kept = plain.verdicts.filter(verdict => verdict.is_kept).map(verdict => verdict.box.area)
+  kept = plain.verdicts.filter(verdict => verdict.state.is_spared).map(verdict => verdict.box.area)
   spared = pixels(defects.protected + kept).difference(pixels(defects.bad))
   (plain_mask, wide_mask) = (Mask.load(camera, plain.file), Mask.load(camera, wide.file))
   expect masked_pixels(wide_mask).has_all(masked_pixels(plain_mask))

@@ -4,7 +4,7 @@ import cli
 import io
 import system
 import ./audit { BoxCount, Finding }
-import ./boxes { Plan, Verdict }
+import ./boxes { Plan, State, Verdict }
 import ./camera { Camera, are_described_by }
 import ./defect_file { slots_per_amplifier }
 import ./defects { Defects }
@@ -28,9 +28,9 @@ claim before io.save(path, saved) {
   }
 }
 
-// What's saved spares each box that's kept, no box was dropped that needn't be, and at least as
-// many as the command line asked for are kept and mostly good. The boxes have passed their check
-// through the old reader.
+// What's saved spares each box that's kept or blind, no box was dropped that needn't be, and at
+// least as many as the command line asked for are kept and mostly good. The boxes have passed their
+// check through the old reader.
 claim before io.save(_, saved) {
   any cli.read<Command>(_, _, _, _, _) returned command {
     command is :write(camera_file, defects_file, output)
@@ -39,7 +39,7 @@ claim before io.save(_, saved) {
           and were_read(camera, defects, camera_file, defects_file)
           and plan.is_right(camera, defects)
           and plan.verdicts.count(verdict => {
-            verdict.is_kept and boxes.is_mostly_good(verdict.box, camera, defects.bad)
+            verdict.state is :kept and boxes.is_mostly_good(verdict.box, camera, defects.bad)
           }) >= value_of_digits(output.need, 10)
       }
   }
@@ -78,7 +78,7 @@ type MarginDigits = Text
 
 data Output {
   out: cli.File,               // the defect file to create or replace
-  need: WholeNumber = "0",     // save nothing unless N guide boxes are kept
+  need: WholeNumber = "0",     // save nothing unless N guide boxes are kept and not blind
   margin: MarginDigits = "0",  // grow each rectangle by N pixels on each side
 }
 
@@ -173,12 +173,22 @@ fn refuse_to_overwrite(input: cli.File, out: cli.File) {
   if is_input { fail Failure.invalid_input("--out would overwrite {input}") }
 }
 
+fn names_of(verdicts: [Verdict], state: State) -> List<Text> {
+  verdicts.filter(verdict => verdict.state == state).map(verdict => verdict.box.name)
+}
+
 fn refuse_too_few_boxes(verdicts: [Verdict], need: WholeNumber) {
-  kept = verdicts.count(verdict => verdict.is_kept)
+  kept = verdicts.count(verdict => verdict.state is :kept)
   if need.parse_digits(10) is some(needed) and kept >= needed { return }
 
-  dropped = verdicts.filter(verdict => not verdict.is_kept).map(verdict => verdict.box.name)
-  detail = if dropped.is_empty() { "no box was dropped" } else { "dropped: {dropped.join(", ")}" }
+  (dropped, blind) = (names_of(verdicts, :dropped), names_of(verdicts, :blind))
+  var detail = if dropped.is_empty() {
+    "no box was dropped"
+  } else {
+    "dropped: {dropped.join(", ")}"
+  }
+
+  if not blind.is_empty() { detail.add("; blind: {blind.join(", ")}") }
   fail Failure.too_few_boxes("too few guide boxes: {kept} kept, {need} needed; {detail}")
 }
 

@@ -557,6 +557,14 @@ test "a box is blind unless more than half of it is good pixels on amplifiers" w
   })
 }
 
+test "blind boxes are named after dropped ones, and a dropped one is never blind" with scenarios {
+  with_tool(() => {
+    write_row_of_nine("guide z 3 0 5\nguide a 4 2 5\nguide sky 5 0-99 0-99\n{three_stars}")
+    expect run_command("write camera list -o out --need 3")
+      == failure(4, "too few guide boxes: 2 kept, 3 needed; dropped: deneb, sky; blind: z, a")
+  })
+}
+
 test "a need that's met changes nothing" with scenarios {
   need = each("0", "1", "002")
   with_tool(() => {

@@ -65,7 +65,11 @@ fn verdict_rows(verdicts: [Verdict], counts: [BoxCount]) -> List<List<Text>> {
   claim every index, verdict in verdicts {
     row = result[index + 1]
     row[0] == verdict.box.name
-      and row[2] == (if verdict.is_kept { "kept" } else { "dropped" })
+      and row[2] == match verdict.state {
+        :kept => "kept"
+        :blind => "blind"
+        :dropped => "dropped"
+      }
       and row[3] == signed_decimal(counts[index].bad)
       and row[4] == signed_decimal(counts[index].sacrificed)
   }
@@ -73,7 +77,7 @@ fn verdict_rows(verdicts: [Verdict], counts: [BoxCount]) -> List<List<Text>> {
   var rows: List<List<Text>> = [["box", "rank", "state", "bad", "sacrificed"]]
   for index, verdict in verdicts {
     count = counts[index]
-    state = if verdict.is_kept { "kept" } else { "dropped" }
+    state = verdict.state.name
     rows.push([verdict.box.name, "{verdict.box.rank}", state, "{count.bad}", "{count.sacrificed}"])
   }
 

@@ -47,7 +47,7 @@ pub spec fn count_pixels(area: Rect, test: fn(Int, Int) -> Bool) -> Int {
   range_list(area.bottom, area.top + 1).sum(y => count_in_row(area, y, test))
 }
 
-spec fn is_on(amplifiers: [Amplifier], x: Int, y: Int) -> Bool {
+pub spec fn is_on(amplifiers: [Amplifier], x: Int, y: Int) -> Bool {
   any amplifier in amplifiers { amplifier.area.has(x, y) }
 }
 
