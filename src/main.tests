@@ -742,6 +742,28 @@ test "a margin stops short of the good pixels in a protected area or a kept box"
   })
 }
 
+test "write warns that a box took a column's margin away, and compare doesn't" with scenarios {
+  with_tool(() => {
+    write_file("camera", tall_amplifier)
+    write_file("list", "bad 100 0-2047\nguide v 1 90-121 500-531\n")
+    stdout = """
+      amplifier  sensor x  sensor y  own x  own y   good pixels
+      A          100       0-2047    100    0-2047            0
+
+      amplifier  rectangles  sacrificed
+      A                   1           0
+      total               1           0
+
+      box  rank  state  bad  sacrificed
+      v       1  kept    32           0
+
+      """
+    expect run_command("write camera list -o out --margin 2 --need 1")
+      == CommandResult { stdout, stderr: "badpix: margin cut short: A 100 0-2047\n" }
+    expect run_command("compare camera list --margin 2").stderr == ""
+  })
+}
+
 test "a margin of 0 is the same as none" with scenarios {
   zero = each("0", "000000000000000000000000")
   with_tool(() => {
