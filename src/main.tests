@@ -218,6 +218,14 @@ fn printed_area(x: Str, y: Str) -> Rect {
   rect(edges[0], edges[1], edges[2], edges[3])
 }
 
+// Returns the rectangles in a report's first table, in sensor coordinates.
+fn listed_rects(stdout: Str) -> List<Rect> {
+  printed_rows(stdout.cut_text("\n\n").0)[1..].map(row => {
+    cells = row.words().list()
+    printed_area(cells[1], cells[2])
+  })
+}
+
 fn expect_write_report(stdout: Str, camera: Camera, mask: Mask, defects: Defects) {
   rows = printed_rows(stdout)
   var listed = List<Rect>()
@@ -761,6 +769,29 @@ test "write warns that a box took a column's margin away, and compare doesn't" w
     expect run_command("write camera list -o out --margin 2 --need 1")
       == CommandResult { stdout, stderr: "badpix: margin cut short: A 100 0-2047\n" }
     expect run_command("compare camera list --margin 2").stderr == ""
+  })
+}
+
+test "the warnings name just the rectangles that are smaller than the edges alone would leave them" (
+  corners: [Corner; 4],
+  seed: u64,
+) with scenarios {
+  camera = quadrants(corners)
+  margin = each(0, 1, 3)
+  with_tool(() => {
+    write_inputs(camera, starry_night(seed))
+    plain = listed_rects(run_command("write camera list -o out").stdout)
+    written = run_command("write camera list -o out --margin {margin}")
+    var expected = ""
+    for index, row in printed_rows(written.stdout)[1..=plain.size] {
+      [name, x, y, ..] = row.words().list() else panic("a rectangle's row has six cells")
+      amplifier = camera.amplifiers.first_where(each => each.name == name) else panic("no {name}")
+      if printed_area(x, y) != slow_model.grown(plain[index], margin, pixels([amplifier.area])) {
+        expected.add("badpix: margin cut short: {name} {x} {y}\n")
+      }
+    }
+
+    expect written.exit_code == 0 and written.stderr == expected
   })
 }
 
