@@ -1,10 +1,7 @@
 # Notes
 
 ## Open questions
-- Is it right that a margin stops short of protected areas and kept boxes? The ticket stops it only at
-  an amplifier's edges, but masking their good pixels would break rules 3 and 8, and refusing the list
-  or dropping the box would break rules 5 and 7. So part of a rim can stay unmasked, even beside the
-  area, and only the listed rectangle shows it. Should `write` also warn?
+None.
 
 ## Rules that must always hold
 1. Every bad pixel that I list is masked when the old reader loads the file.
@@ -21,6 +18,7 @@
 11. A margin never uncovers a pixel that's masked without it.
 12. With no margin, or a margin of 0, my files and reports are as they were before `--margin`.
 13. A list whose last line was cut short never replaces the guider's file.
+14. I'm warned of exactly the rectangles whose margin was cut short.
 
 ## Other rules
 - The format in legacy/bpr.h sets the limits: 8 rectangles for each amplifier, 255 amplifiers, and
@@ -37,6 +35,8 @@
 - A rank and --need's N are digits alone, like a coordinate: `007` is 7, and `+7` is a mistake. N has
   no upper limit.
 - A margin may cover bad pixels in a protected area or a kept box, since only good ones stop it.
+- A margin's warnings come between the save and the report, so they're printed even if the report
+  fails. A rectangle gets one even if another masks the rest of its rim.
 - A line with an unknown keyword is told all three forms. A `bad` or `protect` line with the wrong
   number of words is told just those two.
 - The number kept in --need's message leaves out blind boxes.

@@ -114,9 +114,14 @@ A margin doesn't make a pixel bad. The good pixels under it are sacrificed, and 
 **A margin never masks a good pixel in a protected area or a kept box,** so a rim may still show
 there. The sides take turns to move out by a pixel: left, right, bottom and top, in sensor
 coordinates. One that would mask such a pixel stops, along its whole length, and the others go on.
-With `protect 12-15 0-9` and `--margin 2`, `bad 10 5` masks 8-11 by 3-7. There's no warning, so look
-at the listed rectangles. A margin never drops a box or causes exit code 1, and it may cover a box
-that's dropped.
+With `protect 12-15 0-9` and `--margin 2`, `bad 10 5` masks 8-11 by 3-7. A margin never drops a box or
+causes exit code 1, and it may cover a box that's dropped.
+
+Once `write` has saved, it warns on standard error of each rectangle that a protected area or a box
+left smaller than the margin and the amplifier's edges would. The lines are in the report's order, with
+its sensor x and y. They don't change the exit code, and `compare` doesn't warn.
+
+    badpix: margin cut short: A 8-11 3-7
 
 ## How far to trust it
 
@@ -140,6 +145,8 @@ good pixel in a protected area.
 - The saved file masks just the rectangles that you'd get with no margin, each grown by `--margin`. A
   side moves less, or not at all, only if it's against its amplifier's edge, or against a good pixel in
   a protected area or a kept box. So it isn't promised that a defect's whole rim is masked.
+- After it saves, and never before, `write` warns of just the rectangles with a side that moved less
+  than `--margin` and isn't against its amplifier's edge. Turning them into lines is only tested.
 - `write`'s `sacrificed` columns are exact, for each amplifier, in total and for each box, and so is
   each box's `bad`. They count what the old reader masks when it loads the saved bytes.
 - `write`'s `good pixels` column and `compare` use the same exact counting. That they show the right

@@ -48,9 +48,13 @@ test "a file that masks a good pixel in a box is refused unless the box is dropp
   file = file_of([rect(11, 13, 1, 3)])
   expect verify_boxes(guider, defects, Plan {
     file,
+    cut_short: [[]],
     verdicts: [Verdict { box, state: each(:kept, :blind) }],
   }) fails :masks_kept_box
 
-  expect verify_boxes(guider, defects, Plan { file, verdicts: [Verdict { box, state: :dropped }] })
-    == [BoxCount { box, bad: 1, sacrificed: 1 }]
+  expect verify_boxes(guider, defects, Plan {
+    file,
+    cut_short: [[]],
+    verdicts: [Verdict { box, state: :dropped }],
+  }) == [BoxCount { box, bad: 1, sacrificed: 1 }]
 }

@@ -19,8 +19,11 @@ pub table State | is_spared: Bool {
 
 pub data Verdict { box: GuideBox, state: State }
 
-// A file, and what became of each box, with the most wanted first.
-pub data Plan { file: List<u8>, verdicts: List<Verdict> }
+pub data Plan {
+  file: List<u8>,
+  cut_short: List<List<Rect>>,  // each amplifier's rectangles whose margin was cut short
+  verdicts: List<Verdict>,      // what became of each box, with the most wanted first
+}
 
 // The file masks no good pixel in the box.
 spec fn spares(file: [u8], box: GuideBox, camera: Camera, bad: [Rect]) -> Bool {
@@ -97,6 +100,7 @@ pub fn make_plan(camera: Camera, defects: Defects, margin: Margin = 0) -> Plan {
 
   claim if succeeds {
     writer.masks_chosen(result.file, camera, decide(camera, defects).1, margin)
+      and writer.lists_cut_short(result.cut_short, camera, decide(camera, defects).1, margin)
   }
 
   // Boxes are never the reason for a refusal.
@@ -106,7 +110,8 @@ pub fn make_plan(camera: Camera, defects: Defects, margin: Margin = 0) -> Plan {
 
   (verdicts, with_kept) = decide(camera, defects)
   proof writer.no_file_fits_if_crowded(camera, defects)
-  Plan { file: writer.make_file(camera, with_kept, margin), verdicts }
+  written = writer.make_file(camera, with_kept, margin)
+  Plan { file: written.file, cut_short: written.cut_short, verdicts }
 }
 
 // A margin keeps the same boxes, and never uncovers a pixel that's masked without it.

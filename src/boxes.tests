@@ -61,7 +61,10 @@ test "the model's boxes are kept, and the file is as if they were protected" (
 
   kept = expected.filter(((_, is_kept)) => is_kept).map(((box, _)) => box.area)
   expect plan.file
-    == writer.make_file(camera, Defects { bad: defects.bad, protected: kept + defects.protected })
+    == writer.make_file(camera, Defects {
+      bad: defects.bad,
+      protected: kept + defects.protected,
+    }).file
 }
 
 test "the order of the lines doesn't change the plan" (

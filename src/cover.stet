@@ -6,6 +6,9 @@ import ./merge
 import ./refine
 import ./zones
 
+// One amplifier's rectangles, and those among them whose margin an obstacle cut short.
+pub data Cover { rects: List<Rect>, cut_short: List<Rect> }
+
 // The rules that one amplifier's rectangles have to keep.
 pub spec fn keeps_rules(rects: [Rect], area: Rect, defects: Defects, limit: Int) -> Bool {
   rects.size <= limit
@@ -21,6 +24,21 @@ pub spec fn is_right_at(is_masked: Bool, area: Rect, defects: Defects, x: Int, y
 
 pub spec fn is_hopeless(area: Rect, defects: Defects, limit: Int) -> Bool {
   every rects: List<Rect> { not keeps_rules(rects, area, defects, limit) }
+}
+
+// `listed` has just the grown rectangles that fall short of their whole margin, in their order.
+spec fn are_cut_short(
+  listed: [Rect],
+  plain: [Rect],
+  grown: [Rect],
+  margin: Int,
+  area: Rect,
+) -> Bool {
+  grown.size == plain.size
+    and listed
+      == range_list(0, grown.size)
+        .filter(index => margins.falls_short(grown[index], plain[index], margin, area))
+        .map(index => grown[index])
 }
 
 // Returns the area's bad pixels, and its protected good ones.
@@ -56,9 +74,9 @@ pub fn can_fit(area: Rect, defects: Defects, limit: Size) -> Bool {
 // Returns at most `limit` rectangles within `area` that mask its bad pixels and none of its
 // protected good ones, or none if that can't be done. They're chosen and sorted without regard to
 // the margin, and then each grows by as much of it as those rules allow.
-pub fn choose(area: Rect, defects: Defects, limit: Size, margin: Margin = 0) -> List<Rect>? {
+pub fn choose(area: Rect, defects: Defects, limit: Size, margin: Margin = 0) -> Cover? {
   require limit <= merge.half_batch
-  claim if result is some(rects) { keeps_rules(rects, area, defects, limit) }
+  claim if result is some(cover) { keeps_rules(cover.rects, area, defects, limit) }
   claim if result is none { is_hopeless(area, defects, limit) }
 
   (bad, obstacles) = bad_and_obstacles(area, defects)
@@ -72,7 +90,27 @@ pub fn choose(area: Rect, defects: Defects, limit: Size, margin: Margin = 0) -> 
     else try merge_within_zones(bad, obstacles, limit)
   prove merged.all(rect => is_allowed(rect, area, obstacles))
   chosen = refine.improve(merged, bad, limit, rect => is_allowed(rect, area, obstacles)).sorted()
-  chosen.map(rect => margins.grow(rect, margin, area, obstacles))
+  rects = chosen.map(rect => margins.grow(rect, margin, area, obstacles))
+  Cover { rects, cut_short: find_cut_short(chosen, rects, margin, area) }
+}
+
+// Returns those of the grown rectangles that are smaller than the area's edges alone would leave
+// them.
+fn find_cut_short(plain: [Rect], grown: [Rect], margin: Margin, area: Rect) -> List<Rect> {
+  require plain.size == grown.size and every rect in plain { area.contains(rect) }
+  claim are_cut_short(result, plain, grown, margin, area)
+
+  var cut_short = List<Rect>()
+  for index, rect in grown {
+    invariant cut_short
+      == range_list(0, index)
+        .filter(done => margins.falls_short(grown[done], plain[done], margin, area))
+        .map(done => grown[done])
+
+    if not rect.contains(margins.grow_fully(plain[index], margin, area)) { cut_short.push(rect) }
+  }
+
+  cut_short
 }
 
 // A margin gives the same rectangles in the same order, each grown as far as it may be.
@@ -80,9 +118,18 @@ pub proof fn margin_only_grows(area: Rect, defects: Defects, limit: Size, margin
   require limit <= merge.half_batch
   claim if choose(area, defects, limit, 0) is some(plain)
       and choose(area, defects, limit, margin) is some(wide) {
-    wide.size == plain.size and every index, rect in plain {
-      margins.is_grown(wide[index], rect, margin, area, bad_and_obstacles(area, defects).1)
+    wide.rects.size == plain.rects.size and every index, rect in plain.rects {
+      margins.is_grown(wide.rects[index], rect, margin, area, bad_and_obstacles(area, defects).1)
     }
+  }
+}
+
+// The rectangles that are said to be cut short are just those that were.
+pub proof fn cut_short_is_exact(area: Rect, defects: Defects, limit: Size, margin: Margin) {
+  require limit <= merge.half_batch
+  claim if choose(area, defects, limit, 0) is some(plain)
+      and choose(area, defects, limit, margin) is some(wide) {
+    are_cut_short(wide.cut_short, plain.rects, wide.rects, margin, area)
   }
 }
 

@@ -19,7 +19,7 @@ test "a cover keeps the rules, whatever the list's order" (
   found = choose(area.rect(), defects, 4)
   expect choose(area.rect(), Defects { ..defects, bad: defects.bad.reversed() }, 4) == found
   expect (found is not none) == slow_model.can_fit(area.rect(), defects, 4)
-  if found is some(rects) {
+  if found?.rects is some(rects) {
     masked = pixels(rects)
     expect rects.size <= 4 and pixels([area.rect()]).has_all(masked)
     expect masked.has_all(bad) and not masked.has_any(forbidden)
@@ -33,13 +33,13 @@ test "a dead end of cheap joins isn't a refusal" {
     protected: [pixel(1, 1), pixel(3, 0)],
   }
 
-  expect choose(small_sensor, defects, 2)?.sorted() == [rect(0, 2, 0, 0), rect(2, 4, 1, 1)]
+  expect choose(small_sensor, defects, 2)?.rects.sorted() == [rect(0, 2, 0, 0), rect(2, 4, 1, 1)]
 }
 
 test "bad pixels in a protected area are masked exactly, while the slots last" {
   diagonal = List.filled_by(9, i => pixel(i, i))
   defects = Defects { bad: diagonal, protected: [small_sensor] }
-  expect choose(small_sensor, defects, 9) == diagonal
+  expect choose(small_sensor, defects, 9)?.rects == diagonal
   expect choose(small_sensor, defects, 8) is none
 }
 
@@ -50,7 +50,7 @@ test "eight ragged columns cost nothing, as with the old writer" (seed: u64) {
     for y in bottom..=bottom + rng.below(20) { bad.push(pixel(x, y)) }
   }
 
-  expect choose(rect(0, 7, 0, 39), Defects { bad }, 8) is some(rects)
+  expect choose(rect(0, 7, 0, 39), Defects { bad }, 8)?.rects is some(rects)
     and pixels(rects) == pixels(bad)
 }
 

@@ -62,6 +62,7 @@ claim never uses files except [files.read, io.save]
 // Writes the files that tell the guiding software which pixels to ignore.
 // With --margin N, either command grows the new writer's rectangles by N pixels on each side.
 // A side stops at its amplifier's edge, or before a good pixel in a protected area or a kept box.
+// write warns of each rectangle that such a pixel stopped.
 type Command =
   // write a file, and report what it sacrifices
   | write(camera: cli.File, defects: cli.File, Output)
@@ -198,6 +199,10 @@ fn print(text: Str) {
   io.write_stdout(text) catch e { fail Failure.write_failed("the report is incomplete: {e}") }
 }
 
+fn warn(warnings: [Text]) {
+  for warning in warnings { Log.line("badpix: {system.unquoted_line(warning)}") }
+}
+
 fn write(
   camera_file: cli.File,
   defects_file: cli.File,
@@ -222,6 +227,16 @@ fn write(
 
   claim if succeeds { print returned _ }
 
+  // The warnings are about the file that was saved too, and a report that fails doesn't lose them.
+  claim before warn(warnings) {
+    any boxes.make_plan(camera, _, _) returned plan {
+      (any io.save(_, saved, _) returned _ { saved == plan.file })
+        and warnings == report.margin_warnings(camera, plan.cut_short)
+    }
+  }
+
+  claim after io.save(_, _) returned _ { warn called }
+
   (camera, defects) = read_inputs(camera_file, defects_file)
   refuse_to_overwrite(camera_file, out)
   refuse_to_overwrite(defects_file, out)
@@ -231,6 +246,7 @@ fn write(
   findings = verify(camera, defects, plan.file)
   counts = verify_boxes(camera, defects, plan)
   io.save(out.path(), plan.file) catch e { fail Failure.write_failed("{e.unquoted()}") }
+  warn(report.margin_warnings(camera, plan.cut_short))
   print(report.written(findings, plan.verdicts, counts))
 }
 

@@ -746,7 +746,13 @@ test "a margin stops short of the good pixels in a protected area or a kept box"
       vega     1  kept     1           0
 
       """
-    expect run_command("write camera list -o out --need 1 --margin 2") == CommandResult { stdout }
+    stderr = """
+      badpix: margin cut short: A 8-11 3-7
+      badpix: margin cut short: A 30 3-5
+
+      """
+    expect run_command("write camera list -o out --need 1 --margin 2")
+      == CommandResult { stdout, stderr }
   })
 }
 
@@ -792,6 +798,25 @@ test "the warnings name just the rectangles that are smaller than the edges alon
     }
 
     expect written.exit_code == 0 and written.stderr == expected
+  })
+}
+
+test "rectangles that are cut short to the same one each get a warning" with scenarios {
+  with_tool(() => {
+    write_file("camera", two_strips)
+    write_file("list", "bad 60 1\nbad 70 7\nprotect 90 0-9\n")
+    expect run_command("write camera list -o out --margin 65535").stderr
+      == "badpix: margin cut short: B 50-89 0-9\n".repeat(2)
+  })
+}
+
+test "there's no warning unless the file was saved" with scenarios {
+  with_tool(() => {
+    write_file("list", "bad 10 5\nprotect 11 5\n")
+    expect run_command("write camera list -o no/out --margin 1")
+      == failure(3, "no/out: no such file or folder")
+    expect run_command("write camera list -o out --margin 1 --need 1")
+      == failure(4, "too few guide boxes: 0 kept, 1 needed; no box was dropped")
   })
 }
 

@@ -12,6 +12,14 @@ pub spec fn is_grown(grown: Rect, rect: Rect, margin: Int, area: Rect, obstacles
     and is_stopped(grown, rect, margin, area, obstacles)
 }
 
+// Some side has moved out by less than the margin, and isn't against the area's edge.
+pub spec fn falls_short(grown: Rect, rect: Rect, margin: Int, area: Rect) -> Bool {
+  (rect.left - grown.left < margin and grown.left > area.left)
+    or (grown.right - rect.right < margin and grown.right < area.right)
+    or (rect.bottom - grown.bottom < margin and grown.bottom > area.bottom)
+    or (grown.top - rect.top < margin and grown.top < area.top)
+}
+
 // How far a rectangle has to grow, sideways and up or down, before it touches another.
 fn reach(rect: Rect, other: Rect) -> (Int, Int) {
   (
@@ -49,17 +57,24 @@ fn stop_short(grown: Rect, obstacle: Rect, rect: Rect) -> Rect {
   }
 }
 
-// Moves each side out by `margin`, or until it meets the edge of `area` or an obstacle.
-pub fn grow(rect: Rect, margin: Margin, area: Rect, obstacles: [Rect]) -> Rect {
-  require area.contains(rect) and not rect.overlaps_any(obstacles)
-  claim is_grown(result, rect, margin, area, obstacles)
+// Moves each side out by `margin`, or until it meets the edge of `area`.
+pub fn grow_fully(rect: Rect, margin: Margin, area: Rect) -> Rect {
+  require area.contains(rect)
 
-  var grown = Rect {
+  Rect {
     left: max(rect.left - margin, area.left),
     right: min(rect.right + margin, area.right),
     bottom: max(rect.bottom - margin, area.bottom),
     top: min(rect.top + margin, area.top),
   }
+}
+
+// Moves each side out by `margin`, or until it meets the edge of `area` or an obstacle.
+pub fn grow(rect: Rect, margin: Margin, area: Rect, obstacles: [Rect]) -> Rect {
+  require area.contains(rect) and not rect.overlaps_any(obstacles)
+  claim is_grown(result, rect, margin, area, obstacles)
+
+  var grown = grow_fully(rect, margin, area)
 
   // The nearest go first, since a side that one of them stops may never get to the others.
   in_the_way = obstacles

@@ -39,7 +39,7 @@ test "defects that fit around protected shapes are written" (
   planted = List.filled_by(8, _ => clear_area(edit rng, protected)).filter_map(area => area)
   anywhere = List.filled_by(300, _ => pixel(rng.below(1000), rng.below(1000))) + blemish.rows()
   defects = Defects { bad: planted.flat_map(area => area.clip(anywhere)), protected }
-  expect audit.verify(camera, defects, make_file(camera, defects)) succeeds
+  expect audit.verify(camera, defects, make_file(camera, defects).file) succeeds
 }
 
 test "a bad shape in a protected area is refused" (blemish: Shape, reaches_edge: Bool) {

@@ -2,6 +2,7 @@
 import unicode
 import ./audit { BoxCount, Finding }
 import ./boxes { Verdict }
+import ./camera { Camera }
 import ./geometry { Rect }
 
 // Writes a span as the defect list does.
@@ -103,6 +104,18 @@ pub fn written(findings: [Finding], verdicts: [Verdict], counts: [BoxCount]) -> 
   box_table =
     unicode.format_table(verdict_rows(verdicts, counts), [:left, :right, :left, :right, :right])
   "{sacrifices(findings)}\n{box_table}"
+}
+
+// Names each rectangle whose margin was cut short, as the table of rectangles does.
+pub fn margin_warnings(camera: Camera, cut_short: [List<Rect>]) -> List<Text> {
+  var warnings = List<Text>()
+  for index, amplifier in camera.amplifiers {
+    for rect in cut_short[index] {
+      warnings.push("margin cut short: {amplifier.name} {spans(rect).join(" ")}")
+    }
+  }
+
+  warnings
 }
 
 fn comparison_row(name: Str, writer: Str, findings: [Finding]) -> List<Text> {

@@ -16,8 +16,8 @@ fn scatter(edit rng: random.Rng, count: Size, area: Rect) -> List<Rect> {
 }
 
 fn sacrificed(bad: [Rect], protected: [Rect] = []) -> Int {
-  rects = cover.choose(amplifier, Defects { bad, protected }, 8) else panic("these lists all fit")
-  masked_count(rects) - masked_count(bad)
+  chosen = cover.choose(amplifier, Defects { bad, protected }, 8) else panic("these lists all fit")
+  masked_count(chosen.rects) - masked_count(bad)
 }
 
 test "short lists lose at most 1% more in all than the best files would" {

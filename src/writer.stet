@@ -12,6 +12,9 @@ import ./margins { Margin }
 // The amplifiers that have too few slots to mask their bad pixels and spare their protected ones.
 pub data TooFewSlots { amplifiers: List<Text> }
 
+// A file, and for each amplifier the rectangles in it whose margin was cut short.
+pub data Written { file: List<u8>, cut_short: List<List<Rect>> }
+
 // The rules of SPEC.md, as the guider meets them in a file's bytes.
 pub spec fn is_fit(file: [u8], camera: Camera, defects: Defects) -> Bool {
   is_loadable(camera, file)
@@ -49,29 +52,45 @@ pub spec fn is_crowded(camera: Camera, defects: Defects) -> Bool {
 // Each of the file's tables masks just the rectangles that `cover.choose` gives its amplifier.
 pub spec fn masks_chosen(file: [u8], camera: Camera, defects: Defects, margin: Margin) -> Bool {
   every index, amplifier in camera.amplifiers {
-    cover.choose(amplifier.area, defects, slots_per_amplifier, margin) is some(rects)
+    cover.choose(amplifier.area, defects, slots_per_amplifier, margin) is some(chosen)
       and every x: Int, y: Int {
-        table_masks(file, index, amplifier, x, y) == covers(rects, x, y)
+        table_masks(file, index, amplifier, x, y) == covers(chosen.rects, x, y)
       }
   }
 }
 
-pub fn make_file(camera: Camera, defects: Defects, margin: Margin = 0) -> List<u8> {
+// These are the rectangles that `cover.choose` says were cut short on each amplifier.
+pub spec fn lists_cut_short(
+  cut_short: [List<Rect>],
+  camera: Camera,
+  defects: Defects,
+  margin: Margin,
+) -> Bool {
+  cut_short.size == camera.amplifiers.size and every index, amplifier in camera.amplifiers {
+    cover.choose(amplifier.area, defects, slots_per_amplifier, margin) is some(chosen)
+      and cut_short[index] == chosen.cut_short
+  }
+}
+
+pub fn make_file(camera: Camera, defects: Defects, margin: Margin = 0) -> Written {
   claim never panics except ["deep recursion"]
-  claim if succeeds { is_fit(result, camera, defects) }
-  claim if succeeds { masks_chosen(result, camera, defects, margin) }
+  claim if succeeds { is_fit(result.file, camera, defects) }
+  claim if succeeds { masks_chosen(result.file, camera, defects, margin) }
+  claim if succeeds { lists_cut_short(result.cut_short, camera, defects, margin) }
   claim if fails { is_crowded(camera, defects) }
   claim if fails and camera.has_no_overlap() {
     every file: List<u8> { not is_fit(file, camera, defects) }
   }
 
-  var tables = List<Table>(), crowded = List<Text>()
+  var tables = List<Table>(), cut_short = List<List<Rect>>(), crowded = List<Text>()
   for index, amplifier in camera.amplifiers {
     invariant if crowded.is_empty() {
-      tables.size == index and every done, rects in tables {
+      tables.size == index and cut_short.size == index and every done, rects in tables {
         cover.keeps_rules(rects, camera.amplifiers[done].area, defects, slots_per_amplifier)
           and cover.choose(camera.amplifiers[done].area, defects, slots_per_amplifier, margin)
-            == rects
+            is some(chosen)
+          and chosen.rects == rects
+          and chosen.cut_short == cut_short[done]
       }
     }
 
@@ -79,12 +98,15 @@ pub fn make_file(camera: Camera, defects: Defects, margin: Margin = 0) -> List<u
     invariant if not crowded.is_empty() { is_crowded(camera, defects) }
 
     match cover.choose(amplifier.area, defects, slots_per_amplifier, margin) {
-      some(rects) => tables.push(rects)
+      some(chosen) => {
+        tables.push(chosen.rects)
+        cut_short.push(chosen.cut_short)
+      }
       none => crowded.push(amplifier.name)
     }
   }
 
   proof no_file_fits_if_crowded(camera, defects)
   if not crowded.is_empty() { fail TooFewSlots { amplifiers: crowded } }
-  defect_file.encode(camera, tables)
+  Written { file: defect_file.encode(camera, tables), cut_short }
 }

@@ -32,7 +32,7 @@ fn expect_outcome(camera: Camera, defects: Defects, crowded: [Text]) {
     return
   }
 
-  file = make_file(camera, defects)
+  file = make_file(camera, defects).file
   expected = model_tally(camera, defects, file)
   expect expected.missed == 0 and expected.protected_lost == 0
   expect audit.total(audit.verify(camera, defects, file)) == expected
@@ -83,7 +83,7 @@ test "a long list that needs all 8 slots is written, and one that needs 9 is ref
     }
 
     if slow_model.can_fit(area, small, 8) {
-      expect audit.verify(camera, defects, make_file(camera, defects))[0].slots.size == 8
+      expect audit.verify(camera, defects, make_file(camera, defects).file)[0].slots.size == 8
       written += 1
     } else {
       expect make_file(camera, defects) fails TooFewSlots { .. }
@@ -97,7 +97,7 @@ test "a long list that needs all 8 slots is written, and one that needs 9 is ref
 test "with nothing protected, the defects always fit" (corners: [Corner; 4], night: Night) {
   camera = quadrants(corners)
   defects = Defects { bad: night.defects().bad }
-  expect model_tally(camera, defects, make_file(camera, defects)).missed == 0
+  expect model_tally(camera, defects, make_file(camera, defects).file).missed == 0
 }
 
 test "the counts for the old writer's file are exact" (corners: [Corner; 4], night: Night) {
