@@ -387,6 +387,46 @@ test "a box that one amplifier can't spare asks nothing of another" with scenari
   })
 }
 
+test "protecting pixels that were already spared costs no others" with scenarios {
+  eleven = """
+    bad 0 1140
+    bad 0 1700
+    bad 50 50
+    bad 170 1460
+    bad 340 2000
+    bad 360 990
+    bad 370 390
+    bad 390 1120
+    bad 400 1150
+    bad 490 1120
+    bad 490 1470
+
+    """
+  stdout = """
+    amplifier  sensor x  sensor y   own x    own y      good pixels
+    A          0         1140-1700  0        1140-1700          559
+    A          50        50         50       50                   0
+    A          170       1460       170      1460                 0
+    A          340       2000       340      2000                 0
+    A          360       990        360      990                  0
+    A          370       390        370      390                  0
+    A          390-400   1120-1150  390-400  1120-1150          339
+    A          490       1120-1470  490      1120-1470          349
+
+    amplifier  rectangles  sacrificed
+    A                   8        1247
+    total               8        1247
+
+    """
+  with_tool(() => {
+    write_file("camera", tall_amplifier)
+    write_file("list", "{eleven}protect 410-441 1290-1321\n")
+    expect run_command("write camera list -o out") == CommandResult { stdout }
+    write_file("list", "{eleven}guide v 1 410-441 1290-1321\n")
+    expect run_command("write camera list -o out").stdout.starts_with(stdout)
+  })
+}
+
 test "compare shows what each writer sacrifices in each box" with scenarios {
   with_tool(() => {
     write_row_of_nine("guide vega 1 30-44 4-6\nguide deneb 2 0-29 4-6\nprotect 1 5")
