@@ -4,7 +4,7 @@ import ./camera { Camera }
 import ./cover
 import ./defect_file { slots_per_amplifier }
 import ./defects { Defects, GuideBox }
-import ./file_format { masks }
+import ./file_format { masks, table_masks }
 import ./geometry { Rect, covers }
 import ./margins { Margin }
 import ./tally { count_on, count_pixels }
@@ -134,6 +134,34 @@ pub fn is_margin_harmless(camera: Camera, defects: Defects, margin: Margin) -> P
   proof_only(wide.verdicts == plain.verdicts and uncovers_nothing)
 }
 
+// Without a margin, an amplifier never sacrifices more than it would from the `bad` lines alone, if
+// that file would spare all of its protected areas and kept boxes.
+pub fn is_sparing_free(camera: Camera, defects: Defects, index: Size) -> ProofOnly<Bool> {
+  require index < camera.amplifiers.size
+  claim if succeeds { result }
+
+  (alone, plan) = (make_plan(camera, Defects { bad: defects.bad }), make_plan(camera, defects))
+  amplifier = camera.amplifiers[index]
+  spec was_spared = every x: Int, y: Int {
+    if table_masks(alone.file, index, amplifier, x, y) and is_wanted(plan.verdicts, defects, x, y) {
+      covers(defects.bad, x, y)
+    }
+  }
+
+  proof_only(
+    if was_spared {
+      writer.count_lost(plan.file, index, amplifier, defects.bad)
+        <= writer.count_lost(alone.file, index, amplifier, defects.bad)
+    }
+  )
+}
+
+// The pixel is in a protected area, or in a box that's kept or blind.
+spec fn is_wanted(verdicts: [Verdict], defects: Defects, x: Int, y: Int) -> Bool {
+  covers(defects.protected, x, y)
+    or any verdict in verdicts { verdict.state.is_spared and verdict.box.area.has(x, y) }
+}
+
 // Returns each box's verdict, and the defects with the spared boxes among the protected areas.
 fn decide(camera: Camera, defects: Defects) -> (List<Verdict>, Defects) {
   claim if camera.has_no_overlap() { are_drops_forced(result.0, camera, defects) }
@@ -144,9 +172,7 @@ fn decide(camera: Camera, defects: Defects) -> (List<Verdict>, Defects) {
   for index, box in boxes {
     invariant verdicts.map(verdict => verdict.box) == boxes[..index]
     invariant every x: Int, y: Int {
-      covers(with_kept.protected, x, y)
-        == (covers(defects.protected, x, y)
-          or any verdict in verdicts { verdict.state.is_spared and verdict.box.area.has(x, y) })
+      covers(with_kept.protected, x, y) == is_wanted(verdicts, defects, x, y)
     }
 
     // A later box never undoes the reason for an earlier drop.

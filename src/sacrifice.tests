@@ -1,5 +1,5 @@
 // Merging is a heuristic, so no claim says how few good pixels it loses. These tests notice if it
-// gets worse. Their seeds are fixed, since any heuristic has its unlucky lists.
+// gets worse. Most seeds are fixed, since any heuristic has its unlucky lists.
 import random
 import ./cover
 import ./defects { Defects }
@@ -49,6 +49,17 @@ test "eight patches of hot pixels lose no more than a rectangle for each would" 
     bad = patches.flat_map(patch => scatter(edit rng, per_patch, patch))
     expect sacrificed(bad) <= masked_count(patches) - masked_count(bad)
   }
+}
+
+// This has to hold for every list, so its seed is drawn.
+test "areas that were already spared never raise the loss" (seed: u64) {
+  var rng = random.new(seed)
+  bad = scatter(edit rng, 9 + rng.below(17), amplifier)
+  alone = cover.choose(amplifier, Defects { bad }, 8) else panic("nothing is protected")
+  spared = scatter(edit rng, 20, rect(0, 480, 0, 992))
+    .map(corner => Rect { ..corner, right: corner.left + 31, top: corner.bottom + 31 })
+    .filter(area => not area.overlaps_any(alone.rects))
+  expect sacrificed(bad, spared) <= sacrificed(bad)
 }
 
 // The best isn't known for these, so each row has what ten such lists lost when it was written,

@@ -8,6 +8,7 @@ import ./defects { Defects }
 import ./file_format { Edges, is_loadable, masks, slot_edges, table_masks, table_start, used_slots }
 import ./geometry { Rect, covers }
 import ./margins { Margin }
+import ./tally { count_pixels }
 
 // The amplifiers that have too few slots to mask their bad pixels and spare their protected ones.
 pub data TooFewSlots { amplifiers: List<Text> }
@@ -70,6 +71,14 @@ pub spec fn lists_cut_short(
     cover.choose(amplifier.area, defects, slots_per_amplifier, margin) is some(chosen)
       and cut_short[index] == chosen.cut_short
   }
+}
+
+// The number of good pixels that the file masks on the amplifier at this position.
+pub spec fn count_lost(file: [u8], index: Int, amplifier: Amplifier, bad: [Rect]) -> Int {
+  count_pixels(
+    amplifier.area,
+    (x, y) => table_masks(file, index, amplifier, x, y) and not covers(bad, x, y),
+  )
 }
 
 pub fn make_file(camera: Camera, defects: Defects, margin: Margin = 0) -> Written {
