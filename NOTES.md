@@ -16,9 +16,12 @@ None.
 9. If fewer boxes are kept than I need, not counting blind ones, the guider's last file is untouched.
 10. The search behind a refusal never overflows.
 11. A margin never uncovers a pixel that's masked without it.
-12. With no margin, or a margin of 0, my files and reports are as they were before `--margin`.
+12. With no margin, or a margin of 0, my files and reports are as they were before `--margin`, except
+    where rule 15 saves good pixels or a box is blind.
 13. A list whose last line was cut short never replaces the guider's file.
 14. I'm warned of exactly the rectangles whose margin was cut short.
+15. Without a margin, an amplifier never sacrifices more than it would from my `bad` lines alone, if
+    that file would spare all of its protected areas and kept boxes.
 
 ## Other rules
 - The format in legacy/bpr.h sets the limits: 8 rectangles for each amplifier, 255 amplifiers, and

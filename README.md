@@ -100,6 +100,16 @@ first. With `--need 3`, the list above gives:
 
 If any boxes are blind, the message ends with `; blind: ` and their names.
 
+## What protecting costs
+
+Protecting pixels that were already spared costs no others. badpix also works out the rectangles that
+an amplifier would get from the `bad` lines alone. It takes those if they spare all of that amplifier's
+protected areas and kept boxes, and sacrifice fewer pixels than the ones that it chose around them.
+This is judged without the margin.
+
+**The promise ends if those rectangles don't spare them all.** Once one area on an amplifier is in
+their way, the others there may cost good pixels too.
+
 ## A margin
 
 On long exposures, charge leaks from a defect into its neighbors. To mask that rim, give `write` or
@@ -141,6 +151,8 @@ good pixel in a protected area.
   protected areas and the boxes kept before it. Any other is shown as kept if more than half of it is
   good pixels on amplifiers, and as blind if not.
 - Nothing is saved if fewer boxes are kept than `--need` asks for, not counting blind ones.
+- Without a margin, an amplifier never sacrifices more than it would from the `bad` lines alone, if
+  that file would spare all of its protected areas and kept boxes.
 - A margin never uncovers a pixel that's masked without it, and never changes which boxes are kept.
 - The saved file masks just the rectangles that you'd get with no margin, each grown by `--margin`. A
   side moves less, or not at all, only if it's against its amplifier's edge, or against a good pixel in
@@ -169,6 +181,8 @@ passed this check are saved.
   `write` has saved the file when it exits with 0.
 - That a `--need` that's met changes nothing, that the file is byte for byte the one for `protect`
   lines, and that the order of the lines doesn't change it.
+- That the rectangles chosen around protected areas stay, if those for the `bad` lines alone lose as
+  many pixels or more.
 - That grown rectangles keep their order in the file, which side stops when either of two could, and
   that a margin of 0 gives the same bytes and reports as none.
 - That lists with round or slanted shapes, or with huge ranges, get their answer promptly. The search

@@ -141,6 +141,8 @@ pub fn is_sparing_free(camera: Camera, defects: Defects, index: Size) -> ProofOn
   claim if succeeds { result }
 
   (alone, plan) = (make_plan(camera, Defects { bad: defects.bad }), make_plan(camera, defects))
+  proof writer.sparing_is_free(alone.file, plan.file, camera, decide(camera, defects).1, index)
+
   amplifier = camera.amplifiers[index]
   spec was_spared = every x: Int, y: Int {
     if table_masks(alone.file, index, amplifier, x, y) and is_wanted(plan.verdicts, defects, x, y) {
@@ -166,6 +168,7 @@ spec fn is_wanted(verdicts: [Verdict], defects: Defects, x: Int, y: Int) -> Bool
 fn decide(camera: Camera, defects: Defects) -> (List<Verdict>, Defects) {
   claim if camera.has_no_overlap() { are_drops_forced(result.0, camera, defects) }
   claim are_blind_ones_marked(result.0, camera, defects)
+  claim if defects.boxes.is_empty() { result.1 == defects }
 
   var verdicts = List<Verdict>(), with_kept = copy defects
   boxes = ranked(defects.boxes)

@@ -1,9 +1,13 @@
 // Chooses one amplifier's rectangles.
+part proofs/cover
+
+import ./areas
 import ./defects { Defects }
 import ./geometry { Rect, covers, is_within_bounds }
 import ./margins { Margin }
 import ./merge
 import ./refine
+import ./tally { count_pixels, count_sacrificed }
 import ./zones
 
 // One amplifier's rectangles, and those among them whose margin an obstacle cut short.
@@ -39,6 +43,10 @@ spec fn are_cut_short(
       == range_list(0, grown.size)
         .filter(index => margins.falls_short(grown[index], plain[index], margin, area))
         .map(index => grown[index])
+}
+
+spec fn is_arranged(rects: [Rect], area: Rect, bad: [Rect], obstacles: [Rect], limit: Int) -> Bool {
+  zones.is_solution(rects, bad, obstacles, limit) and every rect in rects { area.contains(rect) }
 }
 
 // Returns the area's bad pixels, and its protected good ones.
@@ -86,12 +94,43 @@ pub fn choose(area: Rect, defects: Defects, limit: Size, margin: Margin = 0) -> 
     if keeps_rules(rects, area, defects, limit) { zones.is_solution(rects, bad, obstacles, limit) }
   }
 
+  chosen = try arrange_both_ways(area, bad, obstacles, limit)
+  rects = chosen.map(rect => margins.grow(rect, margin, area, obstacles))
+  Cover { rects, cut_short: find_cut_short(chosen, rects, margin, area) }
+}
+
+// An obstacle can steer merging away from rectangles that would never have touched it. So this also
+// tries with none, and takes those rectangles if they're allowed and mask fewer pixels.
+fn arrange_both_ways(area: Rect, bad: [Rect], obstacles: [Rect], limit: Size) -> List<Rect>? {
+  require limit <= merge.half_batch
+  proved require every rect in bad { is_allowed(rect, area, obstacles) }
+  claim if result is some(rects) { is_arranged(rects, area, bad, obstacles, limit) }
+  claim if result is none { zones.has_no_solution(bad, obstacles, limit) }
+
+  around = try arrange(area, bad, obstacles, limit)
+  if obstacles.is_empty() { return around }
+
+  if arrange(area, bad, [], limit) is some(alone)
+      and alone.all(rect => is_allowed(rect, area, obstacles))
+      and areas.count_outside(area, alone) > areas.count_outside(area, around) {
+    return alone
+  }
+
+  around
+}
+
+// Returns sorted rectangles that hold the bad pixels and touch no obstacle, or none if there are
+// none.
+fn arrange(area: Rect, bad: [Rect], obstacles: [Rect], limit: Size) -> List<Rect>? {
+  require limit <= merge.half_batch
+  proved require every rect in bad { is_allowed(rect, area, obstacles) }
+  claim if result is some(rects) { is_arranged(rects, area, bad, obstacles, limit) }
+  claim if result is none { zones.has_no_solution(bad, obstacles, limit) }
+
   merged = merge.down_to(merge.join_columns(bad), limit, rect => is_allowed(rect, area, obstacles))
     else try merge_within_zones(bad, obstacles, limit)
   prove merged.all(rect => is_allowed(rect, area, obstacles))
-  chosen = refine.improve(merged, bad, limit, rect => is_allowed(rect, area, obstacles)).sorted()
-  rects = chosen.map(rect => margins.grow(rect, margin, area, obstacles))
-  Cover { rects, cut_short: find_cut_short(chosen, rects, margin, area) }
+  refine.improve(merged, bad, limit, rect => is_allowed(rect, area, obstacles)).sorted()
 }
 
 // Returns those of the grown rectangles that are smaller than the area's edges alone would leave

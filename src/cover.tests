@@ -36,6 +36,30 @@ test "a dead end of cheap joins isn't a refusal" {
   expect choose(small_sensor, defects, 2)?.rects.sorted() == [rect(0, 2, 0, 0), rect(2, 4, 1, 1)]
 }
 
+// Returns the choices without and with a protected pixel that the first of them spares.
+fn both_choices(bad: [Rect], protected: Rect) -> (List<Rect>, List<Rect>) {
+  area = rect(0, 39, 0, 39)
+  alone = choose(area, Defects { bad }, 8) else panic("nothing is protected")
+  around = choose(area, Defects { bad, protected: [protected] }, 8) else panic("it's spared")
+  expect not protected.overlaps_any(alone.rects)
+  (alone.rects, around.rects)
+}
+
+test "rectangles that were chosen around a protected pixel stay if they lose fewer" {
+  xs = [2, 2, 4, 6, 8, 13, 18, 19, 20, 26, 27, 32, 34]
+  ys = [20, 29, 6, 22, 35, 12, 27, 2, 15, 5, 0, 32, 1]
+  (alone, around) = both_choices(List.filled_by(13, i => pixel(xs[i], ys[i])), pixel(20, 6))
+  expect (pixels(alone).size, pixels(around).size) == (13 + 121, 13 + 113)
+}
+
+test "rectangles that were chosen around a protected pixel stay if it's a tie" {
+  xs = [1, 2, 3, 4, 6, 7, 7, 7, 8, 8, 9, 10, 11]
+  ys = [2, 1, 11, 0, 2, 7, 8, 9, 6, 11, 8, 0, 5]
+  (alone, around) = both_choices(List.filled_by(13, i => pixel(xs[i], ys[i])), pixel(7, 3))
+  expect pixels(alone).size == pixels(around).size
+  expect alone.has(rect(7, 8, 6, 11)) and around.has(rect(7, 9, 6, 9))
+}
+
 test "bad pixels in a protected area are masked exactly, while the slots last" {
   diagonal = List.filled_by(9, i => pixel(i, i))
   defects = Defects { bad: diagonal, protected: [small_sensor] }

@@ -424,6 +424,11 @@ test "protecting pixels that were already spared costs no others" with scenarios
     expect run_command("write camera list -o out") == CommandResult { stdout }
     write_file("list", "{eleven}guide v 1 410-441 1290-1321\n")
     expect run_command("write camera list -o out").stdout.starts_with(stdout)
+
+    // The choice is made without the margin, even one that then meets the box.
+    grown = run_command("write camera list -o out --margin 60")
+    expect listed_rects(grown.stdout).last() == rect(442, 511, 1060, 1530)
+    expect grown.stderr == "badpix: margin cut short: A 442-511 1060-1530\n"
   })
 }
 

@@ -1,5 +1,5 @@
-// Why no file can keep the rules if one amplifier has no rectangles that do, and why a margin only
-// adds to a file's mask.
+// Why no file can keep the rules if one amplifier has no rectangles that do, why a margin only
+// adds to a file's mask, and why protecting what was spared costs nothing.
 part of writer
 
 spec fn rect_for(amplifier: Amplifier, edges: Edges) -> Rect {
@@ -66,6 +66,51 @@ pub proof fn no_file_fits_if_crowded(camera: Camera, defects: Defects) {
   } by {
     fit_file_has_a_cover(file, camera, defects, index)
   }
+}
+
+pub proof fn sparing_is_free(
+  alone: [u8],
+  file: [u8],
+  camera: Camera,
+  defects: Defects,
+  index: Size,
+) {
+  require index < camera.amplifiers.size
+  require masks_chosen(alone, camera, Defects { bad: defects.bad }, 0),
+    masks_chosen(file, camera, defects, 0)
+  claim if every x: Int, y: Int {
+    if table_masks(alone, index, camera.amplifiers[index], x, y)
+        and covers(defects.protected, x, y) {
+      covers(defects.bad, x, y)
+    }
+  } {
+    count_lost(file, index, camera.amplifiers[index], defects.bad)
+      <= count_lost(alone, index, camera.amplifiers[index], defects.bad)
+  }
+
+  amplifier = camera.amplifiers[index]
+  cover.sparing_is_free(amplifier.area, defects, slots_per_amplifier)
+  if cover.choose(amplifier.area, Defects { bad: defects.bad }, slots_per_amplifier, 0)
+        is some(plain)
+      and cover.choose(amplifier.area, defects, slots_per_amplifier, 0) is some(chosen) {
+    same_loss(alone, index, amplifier, plain.rects, defects)
+    same_loss(file, index, amplifier, chosen.rects, defects)
+  }
+}
+
+proof fn same_loss(file: [u8], index: Int, amplifier: Amplifier, rects: [Rect], defects: Defects) {
+  require every x: Int, y: Int {
+    table_masks(file, index, amplifier, x, y) == covers(rects, x, y)
+  }
+
+  claim count_lost(file, index, amplifier, defects.bad)
+    == tally.count_sacrificed(amplifier.area, rects, defects)
+
+  tally.same_count(
+    amplifier.area,
+    (x, y) => table_masks(file, index, amplifier, x, y) and not covers(defects.bad, x, y),
+    (x, y) => covers(rects, x, y) and not covers(defects.bad, x, y),
+  )
 }
 
 pub proof fn margin_uncovers_nothing(

@@ -1,0 +1,41 @@
+// Why protecting pixels that were already spared costs no others.
+part of cover
+
+// Protected areas cost nothing more if the rectangles for the bad pixels alone would spare them.
+pub proof fn sparing_is_free(area: Rect, defects: Defects, limit: Size) {
+  require limit <= merge.half_batch
+  claim if choose(area, Defects { bad: defects.bad }, limit, 0) is some(alone)
+      and choose(area, defects, limit, 0) is some(chosen)
+      and keeps_rules(alone.rects, area, defects, limit) {
+    count_sacrificed(area, chosen.rects, defects) <= count_sacrificed(area, alone.rects, defects)
+  }
+
+  if choose(area, Defects { bad: defects.bad }, limit, 0) is some(alone)
+      and choose(area, defects, limit, 0) is some(chosen)
+      and keeps_rules(alone.rects, area, defects, limit) {
+    (bad, obstacles) = bad_and_obstacles(area, defects)
+    prove bad_and_obstacles(area, Defects { bad: defects.bad }).0 == bad
+    prove bad_and_obstacles(area, Defects { bad: defects.bad }).1.is_empty()
+    prove arrange(area, bad, [], limit) == alone.rects
+    prove arrange_both_ways(area, bad, obstacles, limit) == chosen.rects
+    prove alone.rects.all(rect => is_allowed(rect, area, obstacles))
+    prove areas.count_outside(area, alone.rects) <= areas.count_outside(area, chosen.rects)
+    good_pixels_add_up(area, alone.rects, defects, limit)
+    good_pixels_add_up(area, chosen.rects, defects, limit)
+  }
+}
+
+// Each good pixel is either sacrificed or outside the rectangles, and no bad one is either.
+proof fn good_pixels_add_up(area: Rect, rects: [Rect], defects: Defects, limit: Int) {
+  require keeps_rules(rects, area, defects, limit)
+  claim count_pixels(area, (x, y) => not covers(defects.bad, x, y))
+    == count_sacrificed(area, rects, defects)
+      + count_pixels(area, (x, y) => not covers(rects, x, y))
+
+  tally.count_of_two(
+    area,
+    (x, y) => not covers(defects.bad, x, y),
+    (x, y) => covers(rects, x, y) and not covers(defects.bad, x, y),
+    (x, y) => not covers(rects, x, y),
+  )
+}
