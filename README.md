@@ -197,8 +197,8 @@ passed this check are saved.
 
 The merging is a heuristic, so a file may sacrifice more than the fewest pixels possible, and on rare
 lists more than the old writer's would. With 10,000 scattered defects on one amplifier a run takes
-under a second, and with 100,000 about six. It needs about a byte of memory for each pixel of the
-largest amplifier.
+under a second, and with 100,000 about three. An amplifier with protected areas or boxes is merged
+twice. A run needs about a byte of memory for each pixel of the largest amplifier.
 
 Sixteen amplifiers of 512 by 2048, with 200 hot pixels and 12 boxes each, take about a quarter of a
 second, or three if many boxes span the whole sensor. Each box costs a search of the amplifiers that it

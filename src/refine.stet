@@ -1,5 +1,6 @@
 // Wins back good pixels after merging, whose early joins couldn't take the later ones into account.
-import ./geometry { Rect, bounds, covers, covers_all, total_pixels }
+import ./geometry { Rect, covers, covers_all, total_pixels }
+import ./survey { Split, Survey }
 
 // Whatever is inside an allowed rectangle is allowed too.
 spec fn allows_parts(is_allowed: fn(Rect) -> Bool) -> Bool {
@@ -21,10 +22,30 @@ pub fn improve(
     result.all(rect => is_allowed(rect))
   }
 
-  var best = shrink(rects, bad, limit)
+  var survey = Survey.new(bad)
+  var best = shrink(rects, edit survey, limit)
   loop {
+    invariant survey.bad == bad
+    invariant if covers_all(rects, bad) { covers_all(best, bad) }
+    invariant if allows_parts(is_allowed) and rects.all(rect => is_allowed(rect)) {
+      best.all(rect => is_allowed(rect))
+    }
+
     // Joining a pair frees a slot, which may save more somewhere else.
-    trials = with_a_pair_joined(best, is_allowed).map(fewer => shrink(fewer, bad, limit))
+    var trials = List<List<Rect>>()
+    for fewer in with_a_pair_joined(best, is_allowed) {
+      invariant survey.bad == bad
+      invariant every trial in trials {
+        (if covers_all(best, bad) { covers_all(trial, bad) })
+          and (if best.size <= limit { trial.size <= limit })
+          and if allows_parts(is_allowed) and best.all(rect => is_allowed(rect)) {
+            trial.all(rect => is_allowed(rect))
+          }
+      }
+
+      trials.push(shrink(fewer, edit survey, limit))
+    }
+
     next = trials.min_by(trial => masked_count(trial)) else return best
     if masked_count(next) >= masked_count(best) { return best }
     best = next
@@ -56,23 +77,22 @@ fn with_a_pair_joined(rects: [Rect], is_allowed: fn(Rect) -> Bool) -> List<List<
   choices
 }
 
-// Two rectangles that can stand in for the one at `index`.
-data Split { index: Size, low: Rect, high: Rect, saving: Int }
-
 // Trims the rectangles, and splits them while there are slots to spare. Each result is inside one
 // of `rects`, so it can't reach a protected pixel.
-fn shrink(take rects: List<Rect>, bad: [Rect], limit: Size) -> List<Rect> {
-  claim if covers_all(old rects, bad) { covers_all(result, bad) }
+fn shrink(take rects: List<Rect>, edit survey: Survey, limit: Size) -> List<Rect> {
+  claim survey.bad == old survey.bad
+  claim if covers_all(old rects, survey.bad) { covers_all(result, survey.bad) }
   claim if old rects.size <= limit { result.size <= limit }
   claim every rect in result { rect.is_inside_any(old rects) }
 
   loop {
-    invariant if covers_all(old rects, bad) { covers_all(rects, bad) }
+    invariant survey.bad == old survey.bad
+    invariant if covers_all(old rects, survey.bad) { covers_all(rects, survey.bad) }
 
-    trim(edit rects, bad)
+    trim(edit rects, edit survey)
     if rects.size >= limit { return rects }
-    split = best_split(rects, bad) else return rects
-    rects[split.index] = split.low
+    (index, split) = best_split(rects, edit survey) else return rects
+    rects[index] = split.low
     rects.push(split.high)
   }
 }
@@ -81,81 +101,56 @@ spec fn only_one_at(index: Int, rects: [Rect], x: Int, y: Int) -> Bool {
   0 <= index < rects.size and every at, rect in rects { rect.has(x, y) == (at == index) }
 }
 
-// Returns the bad pixels that only the rectangle at `index` covers.
-fn covered_only_by(index: Size, rects: [Rect], bad: [Rect]) -> List<Rect> {
-  claim every x: Int, y: Int {
-    covers(result, x, y) == (covers(bad, x, y) and only_one_at(index, rects, x, y))
-  }
+// Returns the pixels that only the rectangle at `index` covers.
+fn own_parts(index: Size, rects: [Rect]) -> List<Rect> {
+  claim every x: Int, y: Int { covers(result, x, y) == only_one_at(index, rects, x, y) }
+  claim every part in result { rects[index].contains(part) }
 
-  inside = rects[index].clip(bad)
-  rects[index].without(rects[..index] + rects[index + 1..]).flat_map(part => part.clip(inside))
+  rects[index].without(rects[..index] + rects[index + 1..])
 }
 
-fn trim(edit rects: List<Rect>, bad: [Rect]) {
-  claim if covers_all(old rects, bad) { covers_all(rects, bad) }
+fn trim(edit rects: List<Rect>, edit survey: Survey) {
+  claim survey.bad == old survey.bad
+  claim if covers_all(old rects, survey.bad) { covers_all(rects, survey.bad) }
   claim rects.size <= old rects.size
   claim every rect in rects { rect.is_inside_any(old rects) }
 
   for index in reverse 0..rects.size {
     invariant every rect in rects { rect.is_inside_any(old rects) }
 
-    match bounds(covered_only_by(index, rects, bad)) {
+    match survey.bounds_in(own_parts(index, rects)) {
       some(trimmed) => rects[index] = trimmed
       none => _ = rects.remove(index)
     }
   }
 }
 
-spec fn Split.is_sound(self, rects: [Rect], bad: [Rect]) -> Bool {
-  @index < rects.size
-    and rects[@index].contains(@low)
-    and rects[@index].contains(@high)
+// The split can stand in for the rectangle at `index`.
+spec fn is_sound(split: Split, index: Int, rects: [Rect], bad: [Rect]) -> Bool {
+  0 <= index < rects.size
+    and rects[index].contains(split.low)
+    and rects[index].contains(split.high)
     and every x: Int, y: Int {
-      if covers(bad, x, y) and only_one_at(@index, rects, x, y) {
-        @low.has(x, y) or @high.has(x, y)
+      if covers(bad, x, y) and only_one_at(index, rects, x, y) {
+        split.low.has(x, y) or split.high.has(x, y)
       }
     }
 }
 
-// Returns none if no split would save a pixel.
-fn best_split(rects: [Rect], bad: [Rect]) -> Split? {
-  claim if result is some(split) { split.is_sound(rects, bad) }
+// Returns the position of the rectangle that it's best to split, or none if no split would save a
+// pixel.
+fn best_split(rects: [Rect], edit survey: Survey) -> (Size, Split)? {
+  claim survey.bad == old survey.bad
+  claim if result is some((index, split)) { is_sound(split, index, rects, survey.bad) }
 
-  var best: Split? = none
+  var best: (Size, Split)? = none
   for index in 0..rects.size {
-    invariant if best is some(split) { split.is_sound(rects, bad) }
+    invariant survey.bad == old survey.bad
+    invariant if best is some((at, split)) { is_sound(split, at, rects, survey.bad) }
 
-    needed = covered_only_by(index, rects, bad)
-    for ordered in [needed.sorted_by(rect => rect.left), needed.sorted_by(rect => rect.bottom)] {
-      invariant if best is some(split) { split.is_sound(rects, bad) }
-
-      lows = running_bounds(ordered)
-      highs = running_bounds(ordered.reversed()).reversed()
-      for cut in 1..ordered.size {
-        invariant if best is some(split) { split.is_sound(rects, bad) }
-
-        (low, high) = (lows[cut - 1], highs[cut])
-        saving = low.joining_cost(high)
-        if saving > (best?.saving else 0) { best = Split { index, low, high, saving } }
-      }
-    }
+    split = survey.split_in(own_parts(index, rects)) else continue
+    if split.saving > (best?.1.saving else 0) { best = (index, split) }
   }
 
   best
-}
-
-// Returns the bounds of the first rectangle, of the first two, and so on.
-fn running_bounds(take rects: List<Rect>) -> List<Rect> {
-  claim result.size == old rects.size
-  claim every at, whole in result {
-    every earlier in 0..=at { whole.contains((old rects)[earlier]) }
-  }
-
-  claim every outer: Rect {
-    if (old rects).all(rect => outer.contains(rect)) { result.all(whole => outer.contains(whole)) }
-  }
-
-  for index in 1..rects.size { rects[index] = rects[index].joined(rects[index - 1]) }
-
-  rects
 }
