@@ -892,6 +892,26 @@ test "a margin has to be digits, from 0 to 65535" with scenarios {
   })
 }
 
+test "an option that's given twice is a mistake, even if the values agree" with scenarios {
+  (arguments, name) = each(
+    ("write camera list --out out --need 5 --need 0", "--need"),
+    ("write camera list --need=0 -o out --need 0", "--need"),
+    ("write camera list -o out --margin x --margin 1", "--margin"),
+    ("write camera list -o out --margin 1 --margin 1", "--margin"),
+    ("compare camera list --margin 1 --margin=1", "--margin"),
+    ("write camera list --out out --out out", "--out"),
+    ("write camera list --out other -o out", "--out"),
+    ("write camera list -o out --out other", "--out"),
+    ("write camera list -oout -o other", "--out"),
+  )
+  with_tool(() => {
+    refused = run_command(arguments)
+    expect refused.exit_code == 2 and refused.stdout == ""
+    expect refused.stderr.contains("{name} was given twice")
+    expect read_file("out") == "last night's" and read_file("other") is none
+  })
+}
+
 test "the help explains the margin" with scenarios {
   command = each("--help", "write --help", "compare --help")
   with_tool(() => { expect run_command(command).stdout.contains("--margin N") })
