@@ -26,7 +26,7 @@ that each missed, the good ones that it sacrificed, and how many of those were p
 The exit code is 1 if an amplifier's bad pixels can't be covered without masking a protected good
 one. The last file is then left as it was, so shrink a protected area and try again. It's 2 for a
 mistake in the input, 3 if the file or the report couldn't be written, and 4 if fewer guide boxes
-were kept than `--need` asks for.
+were kept than `--need` asks for. Giving an option twice is a mistake, even if the values agree.
 
 ## The inputs
 
@@ -177,6 +177,7 @@ passed this check are saved.
 - The C code, and that the old reader loads and masks as src/file_format.stet says.
 - That inputs without a mistake are accepted, and that any other kind of line break is refused, so
   that a comment can't hide a line.
+- That a repeated option is refused.
 - The messages, which amplifiers a refusal names, and the exit codes other than 1. That includes that
   `write` has saved the file when it exits with 0.
 - That a `--need` that's met changes nothing, that the file is byte for byte the one for `protect`

@@ -291,7 +291,7 @@ fn main() -> u8 {
     }
   }
 
-  command = cli.read<Command>("badpix") catch e { return cli.report(e) }
+  command = cli.read<Command>("badpix", reject_repeats: true) catch e { return cli.report(e) }
   run(command) catch failure {
     return match failure {
       :too_few_slots(message) => report_error(1, message)
