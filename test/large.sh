@@ -80,3 +80,25 @@ cmp written.boxes grown.boxes
 echo 'amplifier A 0-7 0-65535 upper-right' > camera
 awk 'BEGIN { print "bad 3 0"; for (y = 59999; y >= 40000; y--) print "protect", y % 8, y }' > defects
 expect_totals 1 $((8 * 40000 - 1)) --margin=65535
+
+# Every rectangle of 255 amplifiers is cut short, and each gets its warning. A box over the whole
+# coordinate space is mostly off the sensor, so it's blind, but it still stops the margins.
+awk 'BEGIN { for (x = 65281; x <= 65535; x++) print "amplifier A" x, x, "60000-65535 upper-left" }' > camera
+awk 'BEGIN {
+  for (i = 0; i < 8; i++) print "bad 65281-65535", 65535 - i * 700
+  print "guide sky 1 0-65535 0-65535"
+}' > defects
+timeout 20 "$PROGRAM" write camera defects --out guider.bpr --margin 65535 > written 2> warned
+[ "$(wc -l < warned)" -eq $((255 * 8)) ]
+awk '/^A/ && NF == 6 { print "badpix: margin cut short:", $1, $2, $3 }' written | cmp - warned
+[ "$(tail -n 1 written | tr -s ' ')" = "sky 1 blind $((255 * 8)) 0" ]
+
+# 20,000 hot pixels are merged with and without a box, which takes under a second.
+echo 'amplifier A 0-511 0-2047 lower-left' > camera
+awk 'function below(n) { seed = seed * 16807 % 2147483647; return seed % n }
+BEGIN {
+  seed = 1
+  for (j = 0; j < 20000; j++) print "bad", below(512), below(2048)
+  print "guide v 1 200-201 200-201"
+}' > defects
+timeout 20 "$PROGRAM" write camera defects --out guider.bpr --need 1 > written

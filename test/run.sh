@@ -27,5 +27,13 @@ expect_text out total
 expect_exit 2 "$PROGRAM" write "$sample/camera.txt" missing --out guider.bpr
 expect_text err 'no such file or folder'
 
+# A warning is printed even if the report can't be, and one that can't be printed changes nothing.
+printf 'bad 10 5\nprotect 11 5\n' > beside
+set -- "$PROGRAM" write "$sample/camera.txt" beside --out guider.bpr --margin 1
+expect_exit 3 sh -c '"$@" > /dev/full' sh "$@"
+expect_text err 'badpix: margin cut short: A 9-10 4-6'
+expect_exit 0 sh -c '"$@" 2> /dev/full' sh "$@"
+expect_text out total
+
 expect_exit 0 "$PROGRAM" --help
 expect_text out usage
