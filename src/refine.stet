@@ -25,8 +25,6 @@ pub fn improve(
   var survey = Survey.new(bad)
   var best = shrink(rects, edit survey, limit)
   loop {
-    invariant survey.bad == bad
-    invariant if covers_all(rects, bad) { covers_all(best, bad) }
     invariant if allows_parts(is_allowed) and rects.all(rect => is_allowed(rect)) {
       best.all(rect => is_allowed(rect))
     }
@@ -34,7 +32,6 @@ pub fn improve(
     // Joining a pair frees a slot, which may save more somewhere else.
     var trials = List<List<Rect>>()
     for fewer in with_a_pair_joined(best, is_allowed) {
-      invariant survey.bad == bad
       invariant every trial in trials {
         (if covers_all(best, bad) { covers_all(trial, bad) })
           and (if best.size <= limit { trial.size <= limit })
@@ -86,7 +83,6 @@ fn shrink(take rects: List<Rect>, edit survey: Survey, limit: Size) -> List<Rect
   claim every rect in result { rect.is_inside_any(old rects) }
 
   loop {
-    invariant survey.bad == old survey.bad
     invariant if covers_all(old rects, survey.bad) { covers_all(rects, survey.bad) }
 
     trim(edit rects, edit survey)
@@ -116,8 +112,6 @@ fn trim(edit rects: List<Rect>, edit survey: Survey) {
   claim every rect in rects { rect.is_inside_any(old rects) }
 
   for index in reverse 0..rects.size {
-    invariant every rect in rects { rect.is_inside_any(old rects) }
-
     match survey.bounds_in(own_parts(index, rects)) {
       some(trimmed) => rects[index] = trimmed
       none => _ = rects.remove(index)
@@ -145,9 +139,6 @@ fn best_split(rects: [Rect], edit survey: Survey) -> (Size, Split)? {
 
   var best: (Size, Split)? = none
   for index in 0..rects.size {
-    invariant survey.bad == old survey.bad
-    invariant if best is some((at, split)) { is_sound(split, at, rects, survey.bad) }
-
     split = survey.split_in(own_parts(index, rects)) else continue
     if split.saving > (best?.1.saving else 0) { best = (index, split) }
   }

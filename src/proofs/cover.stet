@@ -20,6 +20,8 @@ pub proof fn sparing_is_free(area: Rect, defects: Defects, limit: Size) {
     prove arrange_both_ways(area, bad, obstacles, limit) == chosen.rects
     prove alone.rects.all(rect => is_allowed(rect, area, obstacles))
     prove areas.count_outside(area, alone.rects) <= areas.count_outside(area, chosen.rects)
+
+    // Both share out the same good pixels, so the one that leaves more outside sacrifices fewer.
     good_pixels_add_up(area, alone.rects, defects, limit)
     good_pixels_add_up(area, chosen.rects, defects, limit)
   }

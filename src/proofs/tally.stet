@@ -73,9 +73,6 @@ pub proof fn count_of_parts(area: Rect, parts: [Rect]) {
 
   if parts.last() is some(last) {
     earlier = parts[..parts.size - 1]
-    prove every x: Int, y: Int {
-      times_covered(parts, x, y) == times_covered(earlier, x, y) + Int(last.has(x, y))
-    }
 
     count_of_parts(area, earlier)
     count_of_two(
@@ -87,10 +84,6 @@ pub proof fn count_of_parts(area: Rect, parts: [Rect]) {
     count_within(area, last, (x, y) => last.has(x, y))
     same_count(last, (x, y) => last.has(x, y), (_, _) => true)
     count_of_all(last)
-  } else {
-    prove every y: Int {
-      count_in_row(area, y, (x, row) => covers(parts, x, row)) == 0
-    }
   }
 }
 
