@@ -102,10 +102,10 @@ If any boxes are blind, the message ends with `; blind: ` and their names.
 
 ## What protecting costs
 
-Protecting pixels that were already spared costs no others. badpix also works out the rectangles that
-an amplifier would get from the `bad` lines alone. It takes those if they spare all of that amplifier's
-protected areas and kept boxes, and sacrifice fewer pixels than the ones that it chose around them.
-This is judged without the margin.
+badpix also works out the rectangles that an amplifier would get from the `bad` lines alone. It takes
+those if they spare all of that amplifier's protected areas and kept boxes, and sacrifice fewer pixels
+than the ones that it chose around them. This is judged without the margin. So protecting only pixels
+that were already spared costs no others.
 
 **The promise ends if those rectangles don't spare them all.** Once one area on an amplifier is in
 their way, the others there may cost good pixels too.
@@ -157,8 +157,9 @@ good pixel in a protected area.
 - The saved file masks just the rectangles that you'd get with no margin, each grown by `--margin`. A
   side moves less, or not at all, only if it's against its amplifier's edge, or against a good pixel in
   a protected area or a kept box. So it isn't promised that a defect's whole rim is masked.
-- After it saves, and never before, `write` warns of just the rectangles with a side that moved less
-  than `--margin` and isn't against its amplifier's edge. Turning them into lines is only tested.
+- After it saves, and never before, `write` picks for a warning just the rectangles with a side that
+  moved less than `--margin` and isn't against its amplifier's edge. That each is then printed, with
+  the right name and place, is only tested.
 - `write`'s `sacrificed` columns are exact, for each amplifier, in total and for each box, and so is
   each box's `bad`. They count what the old reader masks when it loads the saved bytes.
 - `write`'s `good pixels` column and `compare` use the same exact counting. That they show the right
