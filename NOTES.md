@@ -6,22 +6,19 @@ None.
 ## Rules that must always hold
 1. Every bad pixel that I list is masked when the old reader loads the file.
 2. No rectangle crosses an amplifier's boundary.
-3. No good pixel in a protected area is masked.
-4. The count of sacrificed pixels that I'm shown is exact.
-5. I'm told that my defects don't fit only if no file could keep rules 1 to 3, whatever my boxes.
-6. A run that's refused or interrupted never leaves the guider a damaged file.
-7. A box is dropped only if no file could spare it along with my protected areas and the boxes kept
+3. No good pixel is masked in a protected area, or in a box that's shown as kept or blind.
+4. The counts of sacrificed pixels that I'm shown are exact, and so is each box's count of bad ones.
+5. I'm told that my defects don't fit only if no file could keep rules 1 and 2 and spare my protected
+   areas, whatever my boxes. The search behind that refusal never overflows.
+6. A box is dropped only if no file could spare it along with my protected areas and the boxes spared
    before it.
-8. No good pixel is masked in a box shown as kept or blind, and each box's counts are exact.
-9. If fewer boxes are kept than I need, not counting blind ones, the guider's last file is untouched.
-10. The search behind a refusal never overflows.
-11. A margin never uncovers a pixel that's masked without it.
-12. With no margin, or a margin of 0, my files and reports are as they were before `--margin`, except
-    where rule 15 saves good pixels or a box is blind.
-13. A list whose last line was cut short never replaces the guider's file.
-14. I'm warned of exactly the rectangles whose margin was cut short.
-15. Without a margin, an amplifier never sacrifices more than it would from my `bad` lines alone, if
-    that file would spare all of its protected areas and kept boxes.
+7. A run that's refused or interrupted never leaves the guider a damaged file.
+8. The guider's last file is untouched if my list's last line was cut short, or if fewer boxes are
+   kept than I need, not counting blind ones.
+9. A margin never uncovers a pixel that's masked without it, and a margin of 0 is the same as none.
+10. I'm warned of exactly the rectangles whose margin was cut short.
+11. Without a margin, an amplifier never sacrifices more than it would from my `bad` lines alone, if
+    that file would spare all of its protected areas and its kept and blind boxes.
 
 ## Other rules
 - The format in legacy/bpr.h sets the limits: 8 rectangles for each amplifier, 255 amplifiers, and
