@@ -87,12 +87,11 @@ test "boxes don't change whether a list is refused, or for which amplifiers" (
 ) {
   camera = quadrants(corners)
   defects = Defects { ..crowded_night(seed), boxes: starry_night(seed).boxes }
-  crowded = camera.amplifiers.filter(each => not slow_model.can_fit(each.area, defects, 8))
+  crowded = slow_model.crowded_names(camera, defects)
   if crowded.is_empty() {
     expect make_plan(camera, defects) succeeds
   } else {
-    expect make_plan(camera, defects) fails TooFewSlots { amplifiers }
-      and amplifiers == crowded.map(each => each.name)
+    expect make_plan(camera, defects) fails TooFewSlots { amplifiers } and amplifiers == crowded
   }
 }
 

@@ -1,18 +1,14 @@
 import random
-import ./samples { Corners, Outline, pixel, pixels, rect, small_sensor }
+import ./samples { Corners, Outline, pixel, pixels, rect, scatter, small_sensor }
 import ./slow_model
-
-fn scatter(seed: u64, count: Size, side: Int) -> List<Rect> {
-  var rng = random.new(seed)
-  List.filled_by(count, _ => pixel(rng.below(side), rng.below(side)))
-}
 
 test "a cover keeps the rules, whatever the list's order" (
   seed: u64,
   area: Corners,
   protected: Corners,
 ) {
-  defects = Defects { bad: scatter(seed, 30, 12), protected: [protected.rect()] }
+  var rng = random.new(seed)
+  defects = Defects { bad: scatter(edit rng, 30, small_sensor), protected: [protected.rect()] }
   bad = pixels(defects.bad).intersection(pixels([area.rect()]))
   forbidden = pixels(defects.protected).difference(pixels(defects.bad))
 
@@ -82,7 +78,8 @@ test "eight ragged columns cost nothing, as with the old writer" (seed: u64) {
 test "hot pixels around two slanted protected strips are covered promptly" {
   area = rect(0, 999, 0, 999)
   protected = Outline.slanted.rows(400, 600, 150) + Outline.slanted.rows(600, 400, 150)
-  bad = scatter(7, 80, 1000)
+  var rng = random.new(7)
+  bad = scatter(edit rng, 80, area)
   expect choose(area, Defects { bad, protected }, 8) is not none
 }
 

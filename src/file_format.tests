@@ -2,24 +2,13 @@
 import sim
 import ./camera { Corner }
 import ./legacy { Mask }
-import ./samples { Corners, quadrants, small_sensor }
+import ./samples { Corners, file_with, quadrants, small_sensor }
 
 type Slots = List<Corners> where it.size <= 8
 
 // The slots may be too large for their amplifiers. Those that aren't in use hold junk.
-fn file_with(tables: [Slots; 4]) -> List<u8> {
-  var file = concat(["BPR1", [4]])
-  for slots in tables {
-    file.push(u8(slots.size))
-    for corners in slots {
-      slot = corners.rect()
-      for number in [slot.left, slot.right, slot.bottom, slot.top] { file.put_be16(u16(number)) }
-    }
-
-    file.grow_by(8 * (8 - slots.size), 1)
-  }
-
-  file
+fn generated_file(tables: [Slots; 4]) -> List<u8> {
+  file_with(tables.map(slots => slots.map(slot => slot.rect())), filler: 1)
 }
 
 test "the old reader masks the pixels that the format says" (
@@ -27,7 +16,7 @@ test "the old reader masks the pixels that the format says" (
   tables: [Slots; 4],
 ) {
   camera = quadrants(corners)
-  file = file_with(tables)
+  file = generated_file(tables)
   expect is_accepted(camera, file)
   rows = Mask.load(camera, file).rows(small_sensor)
   claim every y, row in rows {
@@ -42,7 +31,7 @@ test "the old reader refuses the same files as the format" (
   tables: [Slots; 4],
 ) {
   camera = quadrants(corners)
-  var file = file_with(tables)
+  var file = generated_file(tables)
   expect is_accepted(camera, file)
   match each(Damage.all) {
     :cut_short => file.truncate(Sim.below(file.size))

@@ -7,7 +7,8 @@ import ./camera { Corner }
 import ./geometry { Rect }
 import ./legacy { Mask }
 import ./samples { Night, masked_pixels, pixels, quadrants, rect, small_sensor, starry_night }
-import ./slow_model
+import ./slow_model { count_mistakes }
+import ./tally { Tally }
 
 const two_amplifiers = """
   amplifier A 0-49 0-49 lower-left
@@ -197,18 +198,6 @@ fn printed_rows(stdout: Str) -> List<Text> {
   stdout.lines().map(line => line.words().list().join(" "))
 }
 
-// Counts the missed, sacrificed and protected pixels in this area.
-fn pixel_counts(mask: Mask, area: Rect, defects: Defects) -> (Int, Int, Int) {
-  masked = masked_pixels(mask).intersection(pixels([area]))
-  bad = pixels(defects.bad).intersection(pixels([area]))
-  sacrificed = masked.difference(bad)
-  (
-    bad.difference(masked).size,
-    sacrificed.size,
-    sacrificed.intersection(pixels(defects.protected)).size,
-  )
-}
-
 fn printed_area(x: Str, y: Str) -> Rect {
   edges = [x, y].flat_map(span => {
     (low, high) = span.cut('-')
@@ -232,31 +221,31 @@ fn expect_write_report(stdout: Str, camera: Camera, mask: Mask, defects: Defects
   for row in rows[1..rows.size - camera.amplifiers.size - 3] {
     [_, x, y, _, _, good] = row.words().list() else panic("a rectangle's row has six cells")
     listed.push(printed_area(x, y))
-    expect good == "{pixel_counts(mask, printed_area(x, y), defects).1}"
+    expect good == "{count_mistakes(mask, printed_area(x, y), defects).sacrificed}"
   }
 
   expect pixels(listed) == masked_pixels(mask)
   for index, amplifier in camera.amplifiers {
-    sacrificed = pixel_counts(mask, amplifier.area, defects).1
+    sacrificed = count_mistakes(mask, amplifier.area, defects).sacrificed
     expect rows.has("{amplifier.name} {mask.slots(index).size} {sacrificed}")
   }
 
-  expect rows.last() == "total {listed.size} {pixel_counts(mask, small_sensor, defects).1}"
+  expect rows.last()
+    == "total {listed.size} {count_mistakes(mask, small_sensor, defects).sacrificed}"
 }
 
-fn expect_comparison(stdout: Str, name: Str, camera: Camera, mask: Mask, defects: Defects) {
+fn cells(tally: Tally) -> Text { "{tally.missed} {tally.sacrificed} {tally.protected_lost}" }
+
+fn expect_comparison(stdout: Str, writer: Str, camera: Camera, mask: Mask, defects: Defects) {
   rows = printed_rows(stdout)
   var slots = 0
   for index, amplifier in camera.amplifiers {
-    (missed, sacrificed, protected) = pixel_counts(mask, amplifier.area, defects)
+    counts = cells(count_mistakes(mask, amplifier.area, defects))
     slots += mask.slots(index).size
-    expect rows.has(
-      "{amplifier.name} {name} {mask.slots(index).size} {missed} {sacrificed} {protected}"
-    )
+    expect rows.has("{amplifier.name} {writer} {mask.slots(index).size} {counts}")
   }
 
-  (missed, sacrificed, protected) = pixel_counts(mask, small_sensor, defects)
-  expect rows.has("total {name} {slots} {missed} {sacrificed} {protected}")
+  expect rows.has("total {writer} {slots} {cells(count_mistakes(mask, small_sensor, defects))}")
 }
 
 test "what's printed is what the old reader finds in the files" (corners: [Corner; 4], night: Night)
@@ -270,7 +259,7 @@ test "what's printed is what the old reader finds in the files" (corners: [Corne
     compared = run_command("compare camera list{option}")
     old_mask = Mask.load(camera, Legacy.write(camera, defects.bad))
     expect_comparison(compared.stdout, "old", camera, old_mask, defects)
-    if camera.amplifiers.any(each => not slow_model.can_fit(each.area, defects, 8)) {
+    if not slow_model.crowded_names(camera, defects).is_empty() {
       expect written.exit_code == 1 and compared.exit_code == 1
       expect read_file("out") == "last night's"
       return
@@ -278,7 +267,7 @@ test "what's printed is what the old reader finds in the files" (corners: [Corne
 
     expect written.exit_code == 0 and compared.exit_code == 0
     mask = Mask.load(camera, read_file_bytes("out") else panic("write saved nothing"))
-    expect pixel_counts(mask, small_sensor, defects) is (0, _, 0)
+    expect count_mistakes(mask, small_sensor, defects) is Tally { missed: 0, protected_lost: 0, .. }
     expect_write_report(written.stdout, camera, mask, defects)
     expect_comparison(compared.stdout, "new", camera, mask, defects)
   })
@@ -508,13 +497,13 @@ test "the boxes' rows are the model's, with what the old reader finds in the fil
     old_mask = Mask.load(camera, Legacy.write(camera, defects.bad))
     for index, (box, is_kept) in verdicts {
       bad = pixels(defects.bad).intersection(pixels([box.area])).size
-      sacrificed = pixel_counts(mask, box.area, defects).1
+      sacrificed = count_mistakes(mask, box.area, defects).sacrificed
       is_blind = slow_model.is_blind(box, camera, defects)
       state = if not is_kept { "dropped" } else if is_blind { "blind" } else { "kept" }
       expect written.last_items(verdicts.size)[index]
         == "{box.name} {box.rank} {state} {bad} {sacrificed}"
       expect compared.last_items(2 * (verdicts.size - index))[..2] == [
-        "{box.name} old {pixel_counts(old_mask, box.area, defects).1}",
+        "{box.name} old {count_mistakes(old_mask, box.area, defects).sacrificed}",
         "{box.name} new {sacrificed}",
       ]
 

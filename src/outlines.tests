@@ -5,7 +5,7 @@ import random
 import ./audit
 import ./defects { Defects }
 import ./geometry { Rect }
-import ./samples { Outline, one_amplifier, pixel }
+import ./samples { Outline, one_amplifier, pixel, scatter }
 import ./writer { TooFewSlots, make_file }
 
 const amplifier = Rect { left: 0, right: 999, bottom: 0, top: 999 }
@@ -37,7 +37,7 @@ test "defects that fit around protected shapes are written" (
   var rng = random.new(seed)
   protected = stars.flat_map(star => star.rows())
   planted = List.filled_by(8, _ => clear_area(edit rng, protected)).filter_map(area => area)
-  anywhere = List.filled_by(300, _ => pixel(rng.below(1000), rng.below(1000))) + blemish.rows()
+  anywhere = scatter(edit rng, 300, amplifier) + blemish.rows()
   defects = Defects { bad: planted.flat_map(area => area.clip(anywhere)), protected }
   expect audit.verify(camera, defects, make_file(camera, defects).file) succeeds
 }

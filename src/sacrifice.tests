@@ -4,16 +4,10 @@ import random
 import ./cover
 import ./defects { Defects }
 import ./geometry { Rect }
-import ./samples { pixel, rect }
+import ./samples { rect, scatter }
 import ./slow_model { fewest_masked, masked_count }
 
 const amplifier = Rect { left: 0, right: 511, bottom: 0, top: 1023 }
-
-fn scatter(edit rng: random.Rng, count: Size, area: Rect) -> List<Rect> {
-  List.filled_by(count, _ => {
-    pixel(area.left + rng.below(area.width()), area.bottom + rng.below(area.height()))
-  })
-}
 
 fn sacrificed(bad: [Rect], protected: [Rect] = []) -> Int {
   chosen = cover.choose(amplifier, Defects { bad, protected }, 8) else panic("these lists all fit")

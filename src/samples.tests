@@ -11,6 +11,33 @@ pub fn rect(left: Coordinate, right: Coordinate, bottom: Coordinate, top: Coordi
 
 pub fn pixel(x: Coordinate, y: Coordinate) -> Rect { rect(x, x, y, y) }
 
+// Returns this many single pixels in the area, which may repeat.
+pub fn scatter(edit rng: random.Rng, count: Size, area: Rect) -> List<Rect> {
+  List.filled_by(count, _ => {
+    pixel(area.left + rng.below(area.width()), area.bottom + rng.below(area.height()))
+  })
+}
+
+// Turns each pixel into a square block, which doesn't change how many rectangles are needed.
+pub fn enlarged(area: Rect, side: Int) -> Rect {
+  rect(side * area.left, side * (area.right + 1) - 1, side * area.bottom, side * (area.top + 1) - 1)
+}
+
+// Lays out a file by hand, with a table for each amplifier. `filler` goes in the unused slots.
+pub fn file_with(tables: [List<Rect>], filler: u8 = 0) -> List<u8> {
+  var file = concat(["BPR1", [u8(tables.size)]])
+  for slots in tables {
+    file.push(u8(slots.size))
+    for slot in slots {
+      for number in [slot.left, slot.right, slot.bottom, slot.top] { file.put_be16(u16(number)) }
+    }
+
+    file.grow_by(8 * (8 - slots.size), filler)
+  }
+
+  file
+}
+
 pub fn one_amplifier(area: Rect, corner: Corner = :lower_left) -> Camera {
   Camera { amplifiers: [Amplifier { name: "A", area, corner }] }
 }

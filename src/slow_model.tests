@@ -2,7 +2,28 @@
 import ./camera { Camera }
 import ./defects { Defects, GuideBox }
 import ./geometry { Rect }
-import ./samples { pixels, rect }
+import ./legacy { Mask }
+import ./samples { masked_pixels, pixels, rect }
+import ./tally { Tally }
+
+// Counts what the old reader's mask gets wrong in this area of the small sensor.
+pub fn count_mistakes(mask: Mask, area: Rect, defects: Defects) -> Tally {
+  masked = masked_pixels(mask).intersection(pixels([area]))
+  bad = pixels(defects.bad).intersection(pixels([area]))
+  sacrificed = masked.difference(bad)
+  Tally {
+    missed: bad.difference(masked).size,
+    sacrificed: sacrificed.size,
+    protected_lost: sacrificed.intersection(pixels(defects.protected)).size,
+  }
+}
+
+// Names the amplifiers on which no 8 rectangles would do.
+pub fn crowded_names(camera: Camera, defects: Defects) -> List<Text> {
+  camera.amplifiers
+    .filter(amplifier => not can_fit(amplifier.area, defects, 8))
+    .map(amplifier => amplifier.name)
+}
 
 // Says whether any `slots` rectangles could keep the rules on an amplifier with this area.
 pub fn can_fit(area: Rect, defects: Defects, slots: Int) -> Bool {

@@ -1,6 +1,6 @@
 import random
 import ./defects { Defects }
-import ./samples { Corners, pixel, pixels, rect, small_sensor }
+import ./samples { Corners, enlarged, pixel, pixels, rect, small_sensor }
 import ./slow_model
 
 // The slow model tries each way of dealing single pixels into groups. `groups` holds their bounds.
@@ -40,11 +40,6 @@ test "a listed range may have to be divided between zones" {
   expect find(bad, [pixel(1, 1), pixel(3, 0)], 2)?.sorted() == [rect(0, 2, 0, 0), rect(2, 4, 1, 1)]
 }
 
-// Each pixel becomes a block of 5,000 by 5,000, which doesn't change how many zones are needed.
-fn enlarged(area: Rect) -> Rect {
-  rect(5000 * area.left, 5000 * area.right + 4999, 5000 * area.bottom, 5000 * area.top + 4999)
-}
-
 test "huge ranges are shared out among zones without going pixel by pixel" (
   ranges: [Corners; 6],
   seed: u64,
@@ -52,8 +47,10 @@ test "huge ranges are shared out among zones without going pixel by pixel" (
   var rng = random.new(seed)
   protected = List.filled_by(rng.below(8), _ => pixel(rng.below(12), rng.below(12)))
   bad = ranges.list().flat_map(range => range.rect().without(protected))
+  huge_bad = bad.map(area => enlarged(area, 5000))
+  huge_protected = protected.map(area => enlarged(area, 5000))
   for limit in 0..=8 {
-    expect (find(bad.map(enlarged), protected.map(enlarged), limit) is not none)
+    expect (find(huge_bad, huge_protected, limit) is not none)
       == slow_model.can_fit(small_sensor, Defects { bad, protected }, limit)
   }
 }
