@@ -4,53 +4,24 @@ import server/scenarios {
   write_file,
 }
 import ./camera { Corner }
-import ./geometry { Rect }
+import ./commands/inputs {
+  crowded_list, one_strip, tall_amplifier, three_stars, tonight, two_squares, two_strips,
+  write_generated, write_inputs, write_row_of_nine,
+}
+import ./commands/outputs { failure, listed_rects, printed_rows, saved_mask, too_crowded }
 import ./legacy { Mask }
 import ./samples { Night, masked_pixels, pixels, quadrants, rect, small_sensor, starry_night }
 import ./slow_model { count_mistakes }
 import ./tally { Tally }
 
-const two_amplifiers = """
-  amplifier A 0-49 0-49 lower-left
-  amplifier B 50-99 0-49 upper-right
-  """
-
-const tall_amplifier = "amplifier A 0-511 0-2047 lower-left"
-
-// Nine of these are on A, and the cheapest two to join have a protected pixel between them.
-const tonight = """
-  bad 48-51 45
-  bad 1 1
-  bad 3 1
-  protect 2 0-2
-  bad 10 10
-  bad 10 13
-  bad 20 20
-  bad 25 25
-  bad 30 30
-  bad 35 35
-
-  """
-
 fn with_tool(scene: fn()) {
   scenarios.run(
     main,
     autostart: false,
-    files: [("camera", two_amplifiers), ("list", tonight), ("out", "last night's")],
+    files: [("camera", two_squares), ("list", tonight), ("out", "last night's")],
     scene,
   )
 }
-
-fn failure(exit_code: u8, message: Str) -> CommandResult {
-  CommandResult { exit_code, stderr: "badpix: {message}\n" }
-}
-
-// Nine separate bad pixels on each amplifier, all in a protected area.
-fn crowded_list() -> Text {
-  "protect 0-99 0-49\n" + List.filled_by(9, i => "bad {i} {i}\nbad {50 + i} {i}\n").join("")
-}
-
-const too_crowded = "8 rectangles can't mask every bad pixel and spare the protected areas in: A, B"
 
 test "write saves the file, and says what it sacrificed" with scenarios {
   with_tool(() => {
@@ -80,7 +51,7 @@ test "write saves the file, and says what it sacrificed" with scenarios {
 test "defects that don't fit leave the last file alone" with scenarios {
   with_tool(() => {
     write_file("list", crowded_list())
-    expect run_command("write camera list -o out") == failure(1, too_crowded)
+    expect run_command("write camera list -o out") == too_crowded("A, B")
     expect read_file("out") == "last night's"
   })
 }
@@ -117,8 +88,7 @@ test "a list that was cut short leaves the last file alone" with scenarios {
 
 test "a list of only comments or blank lines masks nothing" with scenarios {
   with_tool(() => {
-    write_file("camera", tall_amplifier)
-    write_file("list", each("# no defects tonight\n", "\n", " \r\n"))
+    write_inputs(tall_amplifier, each("# no defects tonight\n", "\n", " \r\n"))
     stdout = """
       amplifier  sensor x  sensor y  own x  own y  good pixels
 
@@ -177,54 +147,21 @@ test "compare still shows the old writer's file when the new one refuses" with s
       total      old             16       0           4          4
 
       """
-    expect run_command("compare camera list") == CommandResult { ..failure(1, too_crowded), stdout }
-  })
-}
-
-fn spans(area: Rect) -> Text { "{area.left}-{area.right} {area.bottom}-{area.top}" }
-
-fn write_inputs(camera: Camera, defects: Defects) {
-  amplifiers =
-    camera.amplifiers.map(each => "amplifier {each.name} {spans(each.area)} {each.corner.word}")
-  bad = defects.bad.map(area => "bad {spans(area)}")
-  protected = defects.protected.map(area => "protect {spans(area)}")
-  guides = defects.boxes.map(box => "guide {box.name} {box.rank} {spans(box.area)}")
-  write_file("camera", amplifiers.join("\n"))
-  write_file("list", (protected + guides + bad).join("\n") + "\n")
-}
-
-// Returns each line with single spaces between its cells.
-fn printed_rows(stdout: Str) -> List<Text> {
-  stdout.lines().map(line => line.words().list().join(" "))
-}
-
-fn printed_area(x: Str, y: Str) -> Rect {
-  edges = [x, y].flat_map(span => {
-    (low, high) = span.cut('-')
-    [low, high else low].map(number => number.to_int() else panic("a span is numbers"))
-  })
-
-  rect(edges[0], edges[1], edges[2], edges[3])
-}
-
-// Returns the rectangles in a report's first table, in sensor coordinates.
-fn listed_rects(stdout: Str) -> List<Rect> {
-  printed_rows(stdout.cut_text("\n\n").0)[1..].map(row => {
-    cells = row.words().list()
-    printed_area(cells[1], cells[2])
+    expect run_command("compare camera list") == CommandResult { ..too_crowded("A, B"), stdout }
   })
 }
 
 fn expect_write_report(stdout: Str, camera: Camera, mask: Mask, defects: Defects) {
   rows = printed_rows(stdout)
-  var listed = List<Rect>()
-  for row in rows[1..rows.size - camera.amplifiers.size - 3] {
-    [_, x, y, _, _, good] = row.words().list() else panic("a rectangle's row has six cells")
-    listed.push(printed_area(x, y))
-    expect good == "{count_mistakes(mask, printed_area(x, y), defects).sacrificed}"
+  listed = listed_rects(stdout)
+  for row in listed {
+    expect row.good_pixels == "{count_mistakes(mask, row.area, defects).sacrificed}"
   }
 
-  expect pixels(listed) == masked_pixels(mask)
+  expect pixels(listed.map(row => row.area)) == masked_pixels(mask)
+
+  // Each of the two tables has a heading, and there's a blank line and a total, but nothing more.
+  expect rows.size == listed.size + camera.amplifiers.size + 4
   for index, amplifier in camera.amplifiers {
     sacrificed = count_mistakes(mask, amplifier.area, defects).sacrificed
     expect rows.has("{amplifier.name} {mask.slots(index).size} {sacrificed}")
@@ -254,7 +191,7 @@ test "what's printed is what the old reader finds in the files" (corners: [Corne
   camera = quadrants(corners)
   defects = night.defects()
   with_tool(() => {
-    write_inputs(camera, defects)
+    write_generated(camera, defects)
     written = run_command("write camera list -o out{option}")
     compared = run_command("compare camera list{option}")
     old_mask = Mask.load(camera, Legacy.write(camera, defects.bad))
@@ -266,21 +203,12 @@ test "what's printed is what the old reader finds in the files" (corners: [Corne
     }
 
     expect written.exit_code == 0 and compared.exit_code == 0
-    mask = Mask.load(camera, read_file_bytes("out") else panic("write saved nothing"))
+    mask = saved_mask(camera)
     expect count_mistakes(mask, small_sensor, defects) is Tally { missed: 0, protected_lost: 0, .. }
     expect_write_report(written.stdout, camera, mask, defects)
     expect_comparison(compared.stdout, "new", camera, mask, defects)
   })
 }
-
-// Lists these lines, and nine bad pixels in a row, of which two have to be joined.
-fn write_row_of_nine(lines: Str) {
-  write_file("camera", "amplifier A 0-49 0-9 lower-left")
-  row = [0, 2, 5, 9, 14, 20, 27, 35, 44].map(x => "bad {x} 5\n").join("")
-  write_file("list", "{lines}\n{row}")
-}
-
-const three_stars = "guide altair 10 15-19 4-6\nguide deneb 2 14-44 4-6\nguide vega 1 0-14 4-6"
 
 test "write says which boxes it kept, and gives a turn to those after a dropped one"
     with scenarios {
@@ -341,8 +269,10 @@ test "a tie between boxes goes to the name whose bytes come first" with scenario
 test "a box that one amplifier can't spare asks nothing of another" with scenarios {
   with_tool(() => {
     on_b = [50, 52, 55, 59, 64, 70, 77, 85, 94].map(x => "\nbad {x} 5").join("")
-    write_row_of_nine("guide wide 1 36-64 4-6\nguide east 2 65-99 4-6\nprotect 0-35 5{on_b}")
-    write_file("camera", "amplifier A 0-49 0-9 lower-left\namplifier B 50-99 0-9 upper-right")
+    write_row_of_nine(
+      "guide wide 1 36-64 4-6\nguide east 2 65-99 4-6\nprotect 0-35 5{on_b}",
+      two_strips,
+    )
     stdout = """
       amplifier  sensor x  sensor y  own x  own y  good pixels
       A          0         5         0      5                0
@@ -408,15 +338,14 @@ test "protecting pixels that were already spared costs no others" with scenarios
 
     """
   with_tool(() => {
-    write_file("camera", tall_amplifier)
-    write_file("list", "{eleven}protect 410-441 1290-1321\n")
+    write_inputs(tall_amplifier, "{eleven}protect 410-441 1290-1321\n")
     expect run_command("write camera list -o out") == CommandResult { stdout }
     write_file("list", "{eleven}guide v 1 410-441 1290-1321\n")
     expect run_command("write camera list -o out").stdout.starts_with(stdout)
 
     // The choice is made without the margin, even one that then meets the box.
     grown = run_command("write camera list -o out --margin 60")
-    expect listed_rects(grown.stdout).last() == rect(442, 511, 1060, 1530)
+    expect listed_rects(grown.stdout).last()?.area == rect(442, 511, 1060, 1530)
     expect grown.stderr == "badpix: margin cut short: A 442-511 1060-1530\n"
   })
 }
@@ -442,8 +371,6 @@ test "compare shows what each writer sacrifices in each box" with scenarios {
   })
 }
 
-const a_is_crowded = "8 rectangles can't mask every bad pixel and spare the protected areas in: A"
-
 test "compare has only the old writer's rows for boxes when the new one refuses" with scenarios {
   with_tool(() => {
     write_row_of_nine("guide vega 1 40-49 4-6\nprotect 0-49 5")
@@ -456,15 +383,16 @@ test "compare has only the old writer's rows for boxes when the new one refuses"
       vega  old              4
 
       """
-    expect run_command("compare camera list")
-      == CommandResult { ..failure(1, a_is_crowded), stdout }
+    expect run_command("compare camera list") == CommandResult { ..too_crowded("A"), stdout }
   })
 }
 
 test "a box may span a gap, and reach far beyond the sensor" with scenarios {
   with_tool(() => {
-    write_row_of_nine("guide sky 65535 0-65535 0-65535\nbad 65535 65535")
-    write_file("camera", "amplifier A 0-49 0-9 lower-left\namplifier B 65535 65535 upper-right")
+    write_row_of_nine(
+      "guide sky 65535 0-65535 0-65535\nbad 65535 65535",
+      "{one_strip}\namplifier B 65535 65535 upper-right",
+    )
     rows = printed_rows(run_command("write camera list -o out").stdout)
     expect rows.last() == "sky 65535 dropped 10 1"
   })
@@ -490,9 +418,9 @@ test "the boxes' rows are the model's, with what the old reader finds in the fil
   verdicts = slow_model.verdicts(camera, defects)
   option = each("", " --margin 2")
   with_tool(() => {
-    write_inputs(camera, defects)
+    write_generated(camera, defects)
     written = printed_rows(run_command("write camera list -o out{option}").stdout)
-    mask = Mask.load(camera, read_file_bytes("out") else panic("write saved nothing"))
+    mask = saved_mask(camera)
     compared = printed_rows(run_command("compare camera list{option}").stdout)
     old_mask = Mask.load(camera, Legacy.write(camera, defects.bad))
     for index, (box, is_kept) in verdicts {
@@ -544,7 +472,7 @@ test "a need is met just if that many boxes are kept and not blind" (
   blind = kept.filter(box => slow_model.is_blind(box, camera, defects)).map(box => box.name)
   usable = kept.size - blind.size
   with_tool(() => {
-    write_inputs(camera, defects)
+    write_generated(camera, defects)
     refused = run_command("write camera list -o out --need {usable + 1}")
     expect refused.exit_code == 4 and read_file("out") == "last night's"
     expect refused.stderr.contains(": {usable} kept, ")
@@ -556,8 +484,7 @@ test "a need is met just if that many boxes are kept and not blind" (
 
 test "a box that's all bad doesn't meet a need" with scenarios {
   with_tool(() => {
-    write_file("camera", tall_amplifier)
-    write_file("list", "bad 90-140 490-540\nguide v 1 100-131 500-531\n")
+    write_inputs(tall_amplifier, "bad 90-140 490-540\nguide v 1 100-131 500-531\n")
     expect run_command("write camera list -o out --need 1")
       == failure(4, "too few guide boxes: 0 kept, 1 needed; no box was dropped; blind: v")
     expect read_file("out") == "last night's"
@@ -566,18 +493,14 @@ test "a box that's all bad doesn't meet a need" with scenarios {
 
 test "a box is blind unless more than half of it is good pixels on amplifiers" with scenarios {
   with_tool(() => {
-    write_file("camera", one_strip)
-    write_file(
-      "list",
-      """
-        bad 0-1 0-3
-        guide half 1 0-3 0-3
-        guide most 2 0-4 0-3
-        guide edge 3 48-51 0-3
-        guide corner 4 47-51 5-9
+    write_inputs(one_strip, """
+      bad 0-1 0-3
+      guide half 1 0-3 0-3
+      guide most 2 0-4 0-3
+      guide edge 3 48-51 0-3
+      guide corner 4 47-51 5-9
 
-        """,
-    )
+      """)
     stdout = """
       amplifier  sensor x  sensor y  own x  own y  good pixels
       A          0-1       0-3       0-1    0-3              0
@@ -631,7 +554,7 @@ test "a need has to be a whole number" with scenarios {
 test "a refusal or a mistake comes before too few boxes" with scenarios {
   with_tool(() => {
     write_row_of_nine("{three_stars}\nprotect 0-49 5")
-    expect run_command("write camera list -o out --need 9") == failure(1, a_is_crowded)
+    expect run_command("write camera list -o out --need 9") == too_crowded("A")
     write_row_of_nine(three_stars)
     expect run_command("write camera list -o list --need 9")
       == failure(2, "--out would overwrite list")
@@ -641,13 +564,9 @@ test "a refusal or a mistake comes before too few boxes" with scenarios {
   })
 }
 
-const one_strip = "amplifier A 0-49 0-9 lower-left"
-const two_strips = "amplifier A 0-49 0-9 lower-left\namplifier B 50-99 0-9 upper-right"
-
 test "a margin grows each rectangle, and its good pixels are sacrificed" with scenarios {
   with_tool(() => {
-    write_file("camera", one_strip)
-    write_file("list", "bad 10 5\nbad 30 3-9\n")
+    write_inputs(one_strip, "bad 10 5\nbad 30 3-9\n")
     stdout = """
       amplifier  sensor x  sensor y  own x  own y  good pixels
       A          9-11      4-6       9-11   4-6              8
@@ -664,8 +583,7 @@ test "a margin grows each rectangle, and its good pixels are sacrificed" with sc
 
 test "a margin stops at its amplifier's edges" with scenarios {
   with_tool(() => {
-    write_file("camera", two_strips)
-    write_file("list", "bad 0 0\nbad 49 5\nbad 60 1\n")
+    write_inputs(two_strips, "bad 0 0\nbad 49 5\nbad 60 1\n")
     stdout = """
       amplifier  sensor x  sensor y  own x  own y  good pixels
       A          0-2       0-2       0-2    0-2              8
@@ -729,8 +647,7 @@ test "compare gives the old writer no margin" with scenarios {
 
 test "rectangles that a margin makes the same stay separate" with scenarios {
   with_tool(() => {
-    write_file("camera", two_strips)
-    write_file("list", "bad 60 1\nbad 90 7\n")
+    write_inputs(two_strips, "bad 60 1\nbad 90 7\n")
     stdout = """
       amplifier  sensor x  sensor y  own x  own y  good pixels
       B          50-99     0-9       0-49   0-9            498
@@ -748,8 +665,7 @@ test "rectangles that a margin makes the same stay separate" with scenarios {
 
 test "a margin of 0 grows nothing" with scenarios {
   with_tool(() => {
-    write_file("camera", one_strip)
-    write_file("list", "bad 10 5\n")
+    write_inputs(one_strip, "bad 10 5\n")
     stdout = """
       amplifier  sensor x  sensor y  own x  own y  good pixels
       A          10        5         10     5                0
@@ -765,8 +681,7 @@ test "a margin of 0 grows nothing" with scenarios {
 
 test "a margin stops short of the good pixels in a protected area or a kept box" with scenarios {
   with_tool(() => {
-    write_file("camera", one_strip)
-    write_file("list", "bad 10 5\nprotect 12-15 0-9\nbad 30 5\nguide vega 1 25-35 5-9\n")
+    write_inputs(one_strip, "bad 10 5\nprotect 12-15 0-9\nbad 30 5\nguide vega 1 25-35 5-9\n")
     stdout = """
       amplifier  sensor x  sensor y  own x  own y  good pixels
       A          8-11      3-7       8-11   3-7             19
@@ -792,8 +707,7 @@ test "a margin stops short of the good pixels in a protected area or a kept box"
 
 test "write warns that a box took a column's margin away, and compare doesn't" with scenarios {
   with_tool(() => {
-    write_file("camera", tall_amplifier)
-    write_file("list", "bad 100 0-2047\nguide v 1 90-121 500-531\n")
+    write_inputs(tall_amplifier, "bad 100 0-2047\nguide v 1 90-121 500-531\n")
     stdout = """
       amplifier  sensor x  sensor y  own x  own y   good pixels
       A          100       0-2047    100    0-2047            0
@@ -819,15 +733,18 @@ test "the warnings name just the rectangles that are smaller than the edges alon
   camera = quadrants(corners)
   margin = each(0, 1, 3)
   with_tool(() => {
-    write_inputs(camera, starry_night(seed))
+    write_generated(camera, starry_night(seed))
     plain = listed_rects(run_command("write camera list -o out").stdout)
     written = run_command("write camera list -o out --margin {margin}")
+    grown = listed_rects(written.stdout)
+    expect grown.size == plain.size
+
     var expected = ""
-    for index, row in printed_rows(written.stdout)[1..=plain.size] {
-      [name, x, y, ..] = row.words().list() else panic("a rectangle's row has six cells")
-      amplifier = camera.amplifiers.first_where(each => each.name == name) else panic("no {name}")
-      if printed_area(x, y) != slow_model.grown(plain[index], margin, pixels([amplifier.area])) {
-        expected.add("badpix: margin cut short: {name} {x} {y}\n")
+    for index, row in grown {
+      amplifier = camera.amplifiers.first_where(each => each.name == row.amplifier)
+        else panic("no {row.amplifier}")
+      if row.area != slow_model.grown(plain[index].area, margin, pixels([amplifier.area])) {
+        expected.add("badpix: margin cut short: {row.amplifier} {row.spans}\n")
       }
     }
 
@@ -837,8 +754,7 @@ test "the warnings name just the rectangles that are smaller than the edges alon
 
 test "rectangles that are cut short to the same one each get a warning" with scenarios {
   with_tool(() => {
-    write_file("camera", two_strips)
-    write_file("list", "bad 60 1\nbad 70 7\nprotect 90 0-9\n")
+    write_inputs(two_strips, "bad 60 1\nbad 70 7\nprotect 90 0-9\n")
     expect run_command("write camera list -o out --margin 65535").stderr
       == "badpix: margin cut short: B 50-89 0-9\n".repeat(2)
   })
