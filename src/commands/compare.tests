@@ -21,6 +21,21 @@ test "compare shows what the old reader makes of each writer's file" with scenar
   })
 }
 
+test "compare counts the protected pixels that only the old writer masks" with scenarios {
+  with_tool(() => {
+    write_row_of_nine("protect 38-40 0-9")
+    stdout = """
+      amplifier  writer  rectangles  missed  sacrificed  protected
+      A          old              8       0           8          3
+      A          new              8       0           1          0
+      total      old              8       0           8          3
+      total      new              8       0           1          0
+
+      """
+    expect run_command("compare camera list") == CommandResult { stdout }
+  })
+}
+
 test "compare shows what each writer sacrifices in each box" with scenarios {
   with_tool(() => {
     write_row_of_nine("guide vega 1 30-44 4-6\nguide deneb 2 0-29 4-6\nprotect 1 5")

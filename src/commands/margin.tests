@@ -139,6 +139,26 @@ test "a margin stops short of the good pixels in a protected area or a kept box"
   })
 }
 
+test "a blind box stops a margin too" with scenarios {
+  with_tool(() => {
+    write_inputs(one_strip, "bad 10-13 3-6\nguide v 1 10-15 3-6\n")
+    stdout = """
+      amplifier  sensor x  sensor y  own x  own y  good pixels
+      A          9-13      2-7       9-13   2-7             14
+
+      amplifier  rectangles  sacrificed
+      A                   1          14
+      total               1          14
+
+      box  rank  state  bad  sacrificed
+      v       1  blind   16           0
+
+      """
+    expect run_command("write camera list -o out --margin 1")
+      == CommandResult { stdout, stderr: "badpix: margin cut short: A 9-13 2-7\n" }
+  })
+}
+
 test "write warns that a box took a column's margin away, and compare doesn't" with scenarios {
   with_tool(() => {
     write_inputs(tall_amplifier, "bad 100 0-2047\nguide v 1 90-121 500-531\n")

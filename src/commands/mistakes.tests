@@ -1,7 +1,7 @@
 // A mistake in an input file is reported, and nothing is saved.
 import server/scenarios { read_file, run_command, write_file }
 import ../main { with_tool }
-import ./inputs { tall_amplifier, tonight }
+import ./inputs { tall_amplifier, tonight, write_inputs }
 import ./outputs { failure }
 
 test "a mistake is reported with its file, and nothing is overwritten" with scenarios {
@@ -17,6 +17,16 @@ test "a mistake is reported with its file, and nothing is overwritten" with scen
     expect run_command("write camera list -o no/out")
       == failure(3, "no/out: no such file or folder")
     expect read_file("out") == "last night's" and read_file("list") == tonight
+  })
+}
+
+test "a bad range can't cross a gap between amplifiers" with scenarios {
+  with_tool(() => {
+    camera = "amplifier A 0-9 0-9 lower-left\namplifier B 12-21 0-9 lower-right\n"
+    write_inputs(camera, "bad 3 3\nbad 9-12 4\n")
+    expect run_command("write camera list -o out")
+      == failure(2, "list:2: a bad pixel here isn't on any amplifier")
+    expect read_file("out") == "last night's"
   })
 }
 
@@ -42,9 +52,8 @@ test "a mistake in a box is reported with its line" with scenarios {
 test "a list that was cut short leaves the last file alone" with scenarios {
   command = each("write camera list -o out", "compare camera list")
   with_tool(() => {
-    write_file("camera", tall_amplifier)
     for (list, line) in [("bad 3 4\nbad 12 40", 2), ("", 1)] {
-      write_file("list", list)
+      write_inputs(tall_amplifier, list)
       expect run_command(command)
         == failure(2, "list:{line}: the list may have been cut short, since it doesn't end with LF")
     }

@@ -44,6 +44,15 @@ test "a box that's all bad doesn't meet a need" with scenarios {
   })
 }
 
+test "neither a dropped box nor a blind one meets a need" with scenarios {
+  with_tool(() => {
+    write_row_of_nine("guide vega 1 0-14 4-6\nguide deneb 2 14-44 4-6\nguide spot 3 2 5")
+    expect run_command("write camera list -o out --need 2")
+      == failure(4, "too few guide boxes: 1 kept, 2 needed; dropped: deneb; blind: spot")
+    expect read_file("out") == "last night's"
+  })
+}
+
 test "blind boxes are named after dropped ones, and a dropped one is never blind" with scenarios {
   with_tool(() => {
     write_row_of_nine("guide z 3 0 5\nguide a 4 2 5\nguide sky 5 0-99 0-99\n{three_stars}")

@@ -5,7 +5,7 @@ import server/scenarios {
 }
 import ../main { with_tool }
 import ../samples { rect }
-import ./inputs { crowded_list, tall_amplifier, write_inputs }
+import ./inputs { crowded_list, tall_amplifier, two_strips, write_inputs }
 import ./outputs { listed_rects, too_crowded }
 
 test "write saves the file, and says what it sacrificed" with scenarios {
@@ -30,6 +30,35 @@ test "write saves the file, and says what it sacrificed" with scenarios {
       """
     expect run_command("write camera list --out out") == CommandResult { stdout }
     expect read_file_bytes("out") is some(file) and file.starts_with("BPR1") and file.size == 135
+  })
+}
+
+test "a defect across four amplifiers is given in each one's own coordinates" with scenarios {
+  camera = """
+    amplifier A 0-9 0-9 lower-left
+    amplifier B 10-19 0-9 lower-right
+    amplifier C 0-9 10-19 upper-left
+    amplifier D 10-19 10-19 upper-right
+
+    """
+  with_tool(() => {
+    write_inputs(camera, "# dust\r\nbad 8-12 7-11\r\n")
+    stdout = """
+      amplifier  sensor x  sensor y  own x  own y  good pixels
+      A          8-9       7-9       8-9    7-9              0
+      B          10-12     7-9       7-9    7-9              0
+      C          8-9       10-11     8-9    8-9              0
+      D          10-12     10-11     7-9    8-9              0
+
+      amplifier  rectangles  sacrificed
+      A                   1           0
+      B                   1           0
+      C                   1           0
+      D                   1           0
+      total               4           0
+
+      """
+    expect run_command("write camera list -o out") == CommandResult { stdout }
   })
 }
 
@@ -96,6 +125,15 @@ test "defects that don't fit leave the last file alone" with scenarios {
   with_tool(() => {
     write_file("list", crowded_list())
     expect run_command("write camera list -o out") == too_crowded("A, B")
+    expect read_file("out") == "last night's"
+  })
+}
+
+test "a refusal names only the amplifiers that are crowded" with scenarios {
+  with_tool(() => {
+    on_b = [50, 52, 55, 59, 64, 70, 77, 85, 94].map(x => "bad {x} 5\n").join("")
+    write_inputs(two_strips, "bad 10 5\n{on_b}protect 0-99 5\n")
+    expect run_command("write camera list -o out") == too_crowded("B")
     expect read_file("out") == "last night's"
   })
 }
