@@ -20,7 +20,7 @@ pub type Fault =
   | crosses_boundary
   | misses_bad_pixel
   | masks_protected_pixel
-  | masks_kept_box
+  | masks_spared_box
 
 // Each of the old reader's answers so far showed the pixels in `masked`, and no others.
 spec fn reader_showed(masked: [Rect]) -> Bool {
@@ -194,7 +194,7 @@ pub fn read_back_boxes(camera: Camera, defects: Defects, file: [u8]) -> List<Box
   counts
 }
 
-// Like `read_back_boxes`, but fails unless the plan's file spares the boxes that it keeps.
+// Like `read_back_boxes`, but fails unless the plan's file spares its kept and blind boxes.
 pub fn verify_boxes(camera: Camera, defects: Defects, plan: Plan) -> List<BoxCount> {
   proved require plan.has_boxes_of(defects)
   claim before Mask.load(layout, loaded) { layout == camera and loaded == plan.file }
@@ -209,7 +209,7 @@ pub fn verify_boxes(camera: Camera, defects: Defects, plan: Plan) -> List<BoxCou
 
   counts = read_back_boxes(camera, defects, plan.file)
   for index, verdict in plan.verdicts {
-    if verdict.state.is_spared and counts[index].sacrificed != 0 { fail Fault.masks_kept_box }
+    if verdict.state.is_spared and counts[index].sacrificed != 0 { fail Fault.masks_spared_box }
   }
 
   counts

@@ -50,7 +50,7 @@ test "a file that masks a good pixel in a box is refused unless the box is dropp
     file,
     cut_short: [[]],
     verdicts: [Verdict { box, state: each(:kept, :blind) }],
-  }) fails :masks_kept_box
+  }) fails :masks_spared_box
 
   expect verify_boxes(guider, defects, Plan {
     file,

@@ -10,7 +10,8 @@ import ./margins { Margin }
 import ./tally { count_on, count_pixels }
 import ./writer { is_crowded, is_fit }
 
-// A blind box has too few good pixels to guide on. In every other way it's a kept one.
+// The file spares a box unless it's dropped. A spared box is blind if it has too few good pixels to
+// guide on, and otherwise it's kept.
 pub table State | is_spared: Bool {
   kept          | true
   blind         | true
@@ -45,7 +46,7 @@ spec fn honors(file: [u8], verdicts: [Verdict], camera: Camera, defects: Defects
   }
 }
 
-// No file could spare a dropped box along with the protected areas and the boxes kept before it.
+// No file could spare a dropped box along with the protected areas and the boxes spared before it.
 spec fn are_drops_forced(verdicts: [Verdict], camera: Camera, defects: Defects) -> Bool {
   every index, verdict in verdicts {
     verdict.state.is_spared or every file: List<u8> {
@@ -90,8 +91,8 @@ pub fn ranked(boxes: [GuideBox]) -> List<GuideBox> {
   boxes.sorted_by(box => (box.rank, box.name[..]))
 }
 
-// Makes the file that the writer would if the kept boxes were protected areas. The margin has no
-// say in which are kept.
+// Makes the file that the writer would if the spared boxes were protected areas. The margin has no
+// say in which those are.
 pub fn make_plan(camera: Camera, defects: Defects, margin: Margin = 0) -> Plan {
   claim never panics except ["deep recursion"]
   claim if succeeds {
@@ -108,13 +109,13 @@ pub fn make_plan(camera: Camera, defects: Defects, margin: Margin = 0) -> Plan {
     every file: List<u8> { not is_fit(file, camera, defects) }
   }
 
-  (verdicts, with_kept) = decide(camera, defects)
+  (verdicts, with_spared) = decide(camera, defects)
   proof writer.no_file_fits_if_crowded(camera, defects)
-  written = writer.make_file(camera, with_kept, margin)
+  written = writer.make_file(camera, with_spared, margin)
   Plan { file: written.file, cut_short: written.cut_short, verdicts }
 }
 
-// A margin keeps the same boxes, and never uncovers a pixel that's masked without it.
+// A margin changes no box's state, and never uncovers a pixel that's masked without it.
 pub fn is_margin_harmless(camera: Camera, defects: Defects, margin: Margin) -> ProofOnly<Bool> {
   claim if succeeds { result }
 
@@ -135,7 +136,7 @@ pub fn is_margin_harmless(camera: Camera, defects: Defects, margin: Margin) -> P
 }
 
 // Without a margin, an amplifier never sacrifices more than it would from the `bad` lines alone, if
-// that file would spare all of its protected areas and kept boxes.
+// that file would spare all of its protected areas and its kept and blind boxes.
 pub fn is_sparing_free(camera: Camera, defects: Defects, index: Size) -> ProofOnly<Bool> {
   require index < camera.amplifiers.size
   claim if succeeds { result }
@@ -145,7 +146,8 @@ pub fn is_sparing_free(camera: Camera, defects: Defects, index: Size) -> ProofOn
 
   amplifier = camera.amplifiers[index]
   spec was_spared = every x: Int, y: Int {
-    if table_masks(alone.file, index, amplifier, x, y) and is_wanted(plan.verdicts, defects, x, y) {
+    if table_masks(alone.file, index, amplifier, x, y)
+        and is_to_be_spared(plan.verdicts, defects, x, y) {
       covers(defects.bad, x, y)
     }
   }
@@ -159,7 +161,7 @@ pub fn is_sparing_free(camera: Camera, defects: Defects, index: Size) -> ProofOn
 }
 
 // The pixel is in a protected area, or in a box that's kept or blind.
-spec fn is_wanted(verdicts: [Verdict], defects: Defects, x: Int, y: Int) -> Bool {
+spec fn is_to_be_spared(verdicts: [Verdict], defects: Defects, x: Int, y: Int) -> Bool {
   covers(defects.protected, x, y)
     or any verdict in verdicts { verdict.state.is_spared and verdict.box.area.has(x, y) }
 }
@@ -170,25 +172,25 @@ fn decide(camera: Camera, defects: Defects) -> (List<Verdict>, Defects) {
   claim are_blind_ones_marked(result.0, camera, defects)
   claim if defects.boxes.is_empty() { result.1 == defects }
 
-  var verdicts = List<Verdict>(), with_kept = copy defects
+  var verdicts = List<Verdict>(), with_spared = copy defects
   boxes = ranked(defects.boxes)
   for index, box in boxes {
     invariant verdicts.map(verdict => verdict.box) == boxes[..index]
     invariant every x: Int, y: Int {
-      covers(with_kept.protected, x, y) == is_wanted(verdicts, defects, x, y)
+      covers(with_spared.protected, x, y) == is_to_be_spared(verdicts, defects, x, y)
     }
 
     // A later box never undoes the reason for an earlier drop.
     invariant if camera.has_no_overlap() { are_drops_forced(verdicts, camera, defects) }
 
-    // No box that's kept is what makes an amplifier run out of slots.
-    invariant if is_crowded(camera, with_kept) { is_crowded(camera, defects) }
+    // No box that's spared is what makes an amplifier run out of slots.
+    invariant if is_crowded(camera, with_spared) { is_crowded(camera, defects) }
 
     prove every file: List<u8> {
-      if honors(file, verdicts, camera, defects) { is_fit(file, camera, with_kept) }
+      if honors(file, verdicts, camera, defects) { is_fit(file, camera, with_spared) }
     }
 
-    state: State = if not protect_if_possible(edit with_kept, box, camera) {
+    state: State = if not protect_if_possible(edit with_spared, box, camera) {
       :dropped
     } else if is_blind(box, camera, defects.bad) {
       :blind
@@ -199,7 +201,7 @@ fn decide(camera: Camera, defects: Defects) -> (List<Verdict>, Defects) {
     verdicts.push(Verdict { box, state })
   }
 
-  (verdicts, with_kept)
+  (verdicts, with_spared)
 }
 
 fn is_blind(box: GuideBox, camera: Camera, bad: [Rect]) -> Bool {

@@ -7,7 +7,7 @@ import ./samples {
 import ./slow_model
 import ./writer { TooFewSlots }
 
-fn kept_names(plan: Plan) -> List<Text> {
+fn spared_names(plan: Plan) -> List<Text> {
   plan.verdicts.filter(verdict => verdict.state.is_spared).map(verdict => verdict.box.name)
 }
 
@@ -31,7 +31,7 @@ test "one wanted box outweighs any number of later ones" {
     ],
   }
 
-  expect kept_names(make_plan(one_amplifier(rect(0, 16, 0, 0)), defects))
+  expect spared_names(make_plan(one_amplifier(rect(0, 16, 0, 0)), defects))
     == ["first", "all-bad", "protected"]
 }
 
@@ -49,7 +49,7 @@ test "a box's pixels in a gap aren't good, and a bad one that's listed twice cou
   expect plan.verdicts.map(verdict => verdict.state) == [:blind, :kept, :blind, :kept]
 }
 
-test "the model's boxes are kept, and the file is as if they were protected" (
+test "the model's boxes are spared, and the file is as if they were protected" (
   corners: [Corner; 4],
   seed: u64,
 ) {
@@ -59,11 +59,11 @@ test "the model's boxes are kept, and the file is as if they were protected" (
   plan = make_plan(camera, defects)
   expect plan.verdicts.map(verdict => (verdict.box, verdict.state.is_spared)) == expected
 
-  kept = expected.filter(((_, is_kept)) => is_kept).map(((box, _)) => box.area)
+  spared = expected.filter(((_, is_spared)) => is_spared).map(((box, _)) => box.area)
   expect plan.file
     == writer.make_file(camera, Defects {
       bad: defects.bad,
-      protected: kept + defects.protected,
+      protected: spared + defects.protected,
     }).file
 }
 
@@ -95,10 +95,10 @@ test "boxes don't change whether a list is refused, or for which amplifiers" (
   }
 }
 
-test "most generated nights have both kept and dropped boxes" {
+test "most generated nights have both spared and dropped boxes" {
   camera = quadrants([:lower_left; 4])
   plans = List.filled_by(20, seed => make_plan(camera, starry_night(u64(seed))))
-  expect plans.count(plan => 0 < kept_names(plan).size < plan.verdicts.size) > 10
+  expect plans.count(plan => 0 < spared_names(plan).size < plan.verdicts.size) > 10
 }
 
 test "a margin grows the same rectangles in the same order, and spares what they had to" (
@@ -111,8 +111,9 @@ test "a margin grows the same rectangles in the same order, and spares what they
   (plain, wide) = (make_plan(camera, defects), make_plan(camera, defects, margin))
   expect wide.verdicts == plain.verdicts
 
-  kept = plain.verdicts.filter(verdict => verdict.state.is_spared).map(verdict => verdict.box.area)
-  spared = pixels(defects.protected + kept).difference(pixels(defects.bad))
+  in_boxes =
+    plain.verdicts.filter(verdict => verdict.state.is_spared).map(verdict => verdict.box.area)
+  spared = pixels(defects.protected + in_boxes).difference(pixels(defects.bad))
   (plain_mask, wide_mask) = (Mask.load(camera, plain.file), Mask.load(camera, wide.file))
   expect masked_pixels(wide_mask).has_all(masked_pixels(plain_mask))
   expect not masked_pixels(wide_mask).has_any(spared)

@@ -94,14 +94,19 @@ pub fn choose(area: Rect, defects: Defects, limit: Size, margin: Margin = 0) -> 
     if keeps_rules(rects, area, defects, limit) { zones.is_solution(rects, bad, obstacles, limit) }
   }
 
-  chosen = try arrange_both_ways(area, bad, obstacles, limit)
+  chosen = try arrange_with_and_without_obstacles(area, bad, obstacles, limit)
   rects = chosen.map(rect => margins.grow(rect, margin, area, obstacles))
   Cover { rects, cut_short: find_cut_short(chosen, rects, margin, area) }
 }
 
 // An obstacle can steer merging away from rectangles that would never have touched it. So this also
 // tries with none, and takes those rectangles if they're allowed and mask fewer pixels.
-fn arrange_both_ways(area: Rect, bad: [Rect], obstacles: [Rect], limit: Size) -> List<Rect>? {
+fn arrange_with_and_without_obstacles(
+  area: Rect,
+  bad: [Rect],
+  obstacles: [Rect],
+  limit: Size,
+) -> List<Rect>? {
   require limit <= merge.half_batch
   proved require every rect in bad { is_allowed(rect, area, obstacles) }
   claim if result is some(rects) { is_arranged(rects, area, bad, obstacles, limit) }

@@ -69,7 +69,7 @@ fn parse_rank(word: Str) -> Rank {
 
 fn parse_area_to_spare(x: Str, y: Str, sensor: [Rect]) -> Rect {
   area = syntax.parse_area(x, y)
-  if area.clip(sensor).is_empty() { fail Problem.protected_off_sensor }
+  if area.clip(sensor).is_empty() { fail Problem.area_off_sensor }
   area
 }
 
@@ -113,7 +113,7 @@ pub fn Defects.parse(text: Str, camera: Camera) -> Defects {
 
   // This comes last, so that any other mistake is the one that's reported.
   if not text.ends_with("\n") {
-    fail InvalidLine { number: max(lines.size, 1), problem: :cut_short }
+    fail InvalidLine { number: max(lines.size, 1), problem: :truncated }
   }
 
   defects

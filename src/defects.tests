@@ -21,12 +21,12 @@ test "a list has pixels, ranges and comments" {
 test "a list that doesn't end with LF was cut short" {
   expect parse(each("", "\u{feff}", " ", "# tonight", "bad 1 1\r")) fails InvalidLine {
     number: 1,
-    problem: :cut_short,
+    problem: :truncated,
   }
 
   expect parse("bad 1 1\n\n{each("bad 2 2", "#", " ", "\r")}") fails InvalidLine {
     number: 3,
-    problem: :cut_short,
+    problem: :truncated,
   }
 }
 
@@ -67,7 +67,7 @@ test "a bad pixel has to be on an amplifier" {
 
 test "a protected area may span a gap or an edge, but can't miss the sensor" {
   expect parse("protect 15-40 0-20\n").protected == [rect(15, 40, 0, 20)]
-  expect parse("protect 20-21 0-9") fails InvalidLine { problem: :protected_off_sensor, .. }
+  expect parse("protect 20-21 0-9") fails InvalidLine { problem: :area_off_sensor, .. }
 }
 
 test "a guide box has a name, a rank and an area, which may overlap anything" {
@@ -90,7 +90,7 @@ test "a mistake in a guide box is reported with its line" {
   line = each("guide", "guide vega 1 1", "guide alpha lyrae 1 1 1", "guide #1 1 1 1")
   expect parse("bad 1 1\n{line}") fails InvalidLine { number: 2, problem: :not_a_box }
   expect parse("guide vega 1 5-4 1") fails InvalidLine { problem: :backward_span, .. }
-  expect parse("guide vega 1 20-21 0-9") fails InvalidLine { problem: :protected_off_sensor, .. }
+  expect parse("guide vega 1 20-21 0-9") fails InvalidLine { problem: :area_off_sensor, .. }
 }
 
 test "two boxes can't share a name, even if they're the same" {
@@ -164,9 +164,6 @@ test "an area is refused only for its pixels that are off the sensor" (corners: 
   if sensor.has_any(listed) {
     expect parse(any_spelling("protect", area)).protected == [area]
   } else {
-    expect parse(any_spelling("protect", area)) fails InvalidLine {
-      problem: :protected_off_sensor,
-      ..,
-    }
+    expect parse(any_spelling("protect", area)) fails InvalidLine { problem: :area_off_sensor, .. }
   }
 }

@@ -24,7 +24,7 @@ test "the old reader masks the pixels that the format says" (
   }
 }
 
-type Damage = cut_short | extended | byte_changed
+type Damage = truncated | extended | byte_changed
 
 test "the old reader refuses the same files as the format" (
   corners: [Corner; 4],
@@ -34,7 +34,7 @@ test "the old reader refuses the same files as the format" (
   var file = generated_file(tables)
   expect is_accepted(camera, file)
   match each(Damage.all) {
-    :cut_short => file.truncate(Sim.below(file.size))
+    :truncated => file.truncate(Sim.below(file.size))
     :extended => file.push(0)
     :byte_changed => file[Sim.below(file.size)] = u8(Sim.below(12))
   }

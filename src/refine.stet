@@ -87,7 +87,7 @@ fn shrink(take rects: List<Rect>, edit survey: Survey, limit: Size) -> List<Rect
 
     trim(edit rects, edit survey)
     if rects.size >= limit { return rects }
-    (index, split) = best_split(rects, edit survey) else return rects
+    (index, split) = choose_rect_to_split(rects, edit survey) else return rects
     rects[index] = split.low
     rects.push(split.high)
   }
@@ -133,7 +133,7 @@ spec fn is_sound(split: Split, index: Int, rects: [Rect], bad: [Rect]) -> Bool {
 
 // Returns the position of the rectangle that it's best to split, or none if no split would save a
 // pixel.
-fn best_split(rects: [Rect], edit survey: Survey) -> (Size, Split)? {
+fn choose_rect_to_split(rects: [Rect], edit survey: Survey) -> (Size, Split)? {
   claim survey.bad == old survey.bad
   claim if result is some((index, split)) { is_sound(split, index, rects, survey.bad) }
 

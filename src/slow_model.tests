@@ -75,19 +75,19 @@ fn is_clear(left: Int, right: Int, y: Int, allowed: Set<(Int, Int)>) -> Bool {
   true
 }
 
-// Gives each box its turn, and says whether it's kept.
+// Gives each box its turn, and says whether it's spared.
 pub fn verdicts(camera: Camera, defects: Defects) -> List<(GuideBox, Bool)> {
   var decided = List<(GuideBox, Bool)>()
   for box in defects.boxes.sorted_by(each => each.name.bytes).sorted_by(each => each.rank) {
-    kept = decided.filter(entry => entry.1).map(entry => entry.0.area)
-    wanted = Defects { bad: defects.bad, protected: defects.protected + kept + [box.area] }
+    spared = decided.filter(entry => entry.1).map(entry => entry.0.area)
+    wanted = Defects { bad: defects.bad, protected: defects.protected + spared + [box.area] }
     decided.push((box, camera.amplifiers.all(amplifier => can_fit(amplifier.area, wanted, 8))))
   }
 
   decided
 }
 
-// Says whether a box would be blind if it were kept.
+// Says whether a box would be blind if it were spared.
 pub fn is_blind(box: GuideBox, camera: Camera, defects: Defects) -> Bool {
   good = pixels(camera.amplifiers.map(each => each.area)).difference(pixels(defects.bad))
   listed = pixels([box.area])

@@ -45,7 +45,7 @@ pub fn Survey.bounds_in(edit self, parts: List<Rect>) -> Rect? {
 pub fn Survey.split_in(edit self, parts: List<Rect>) -> Split? {
   claim @bad == old @bad and is_split_of(result, parts, @bad)
 
-  @known_splits.get_or_insert_by(parts, () => best_split(bad_in(parts, @bad)))
+  @known_splits.get_or_insert_by(parts, () => split_in_two(bad_in(parts, @bad)))
 }
 
 fn bad_in(parts: [Rect], bad: [Rect]) -> List<Rect> {
@@ -66,7 +66,8 @@ spec fn Split.divides(self, rects: [Rect]) -> Bool {
   }
 }
 
-fn best_split(needed: [Rect]) -> Split? {
+// Tries each cut between the rectangles, from left to right and then from bottom to top.
+fn split_in_two(needed: [Rect]) -> Split? {
   claim if result is some(split) { split.divides(needed) }
 
   var best: Split? = none

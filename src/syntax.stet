@@ -16,9 +16,9 @@ pub table Problem       | message: LogLine {
   too_many_amplifiers   | "a defect file holds at most 255 amplifiers"
   no_amplifiers         | "expected at least one amplifier"
   bad_off_sensor        | "a bad pixel here isn't on any amplifier"
-  protected_off_sensor  | "none of this area is on an amplifier"
+  area_off_sensor       | "none of this area is on an amplifier"
   other_line_break      | "a line has to end with LF or CR LF, and not with CR alone or another break"
-  cut_short             | "the list may have been cut short, since it doesn't end with LF"
+  truncated             | "the list may have been cut short, since it doesn't end with LF"
 }
 
 pub data InvalidLine { number: Int, problem: Problem }

@@ -83,11 +83,11 @@ test "the boxes' rows are the model's, with what the old reader finds in the fil
     mask = saved_mask(camera)
     compared = printed_rows(run_command("compare camera list{option}").stdout)
     old_mask = Mask.load(camera, Legacy.write(camera, defects.bad))
-    for index, (box, is_kept) in verdicts {
+    for index, (box, is_spared) in verdicts {
       bad = pixels(defects.bad).intersection(pixels([box.area])).size
       sacrificed = count_mistakes(mask, box.area, defects).sacrificed
       is_blind = slow_model.is_blind(box, camera, defects)
-      state = if not is_kept { "dropped" } else if is_blind { "blind" } else { "kept" }
+      state = if not is_spared { "dropped" } else if is_blind { "blind" } else { "kept" }
       expect written.last_items(verdicts.size)[index]
         == "{box.name} {box.rank} {state} {bad} {sacrificed}"
       expect compared.last_items(2 * (verdicts.size - index))[..2] == [
@@ -95,8 +95,8 @@ test "the boxes' rows are the model's, with what the old reader finds in the fil
         "{box.name} new {sacrificed}",
       ]
 
-      // A dropped box that lost nothing could have been kept.
-      expect is_kept == (sacrificed == 0)
+      // A dropped box that lost nothing could have been spared.
+      expect is_spared == (sacrificed == 0)
     }
   })
 }
@@ -107,17 +107,17 @@ test "a need is met just if that many boxes are kept and not blind" (
 ) with scenarios {
   camera = quadrants(corners)
   defects = starry_night(seed)
-  kept = slow_model.verdicts(camera, defects).filter(entry => entry.1).map(entry => entry.0)
-  blind = kept.filter(box => slow_model.is_blind(box, camera, defects)).map(box => box.name)
-  usable = kept.size - blind.size
+  spared = slow_model.verdicts(camera, defects).filter(entry => entry.1).map(entry => entry.0)
+  blind = spared.filter(box => slow_model.is_blind(box, camera, defects)).map(box => box.name)
+  kept = spared.size - blind.size
   with_tool(() => {
     write_generated(camera, defects)
-    refused = run_command("write camera list -o out --need {usable + 1}")
+    refused = run_command("write camera list -o out --need {kept + 1}")
     expect refused.exit_code == 4 and read_file("out") == "last night's"
-    expect refused.stderr.contains(": {usable} kept, ")
+    expect refused.stderr.contains(": {kept} kept, ")
     expect refused.stderr.trim().cut_text("; blind: ").1
       == if blind.is_empty() { none } else { blind.join(", ") }
-    expect run_command("write camera list -o out --need {usable}").exit_code == 0
+    expect run_command("write camera list -o out --need {kept}").exit_code == 0
   })
 }
 

@@ -17,7 +17,7 @@ pub proof fn sparing_is_free(area: Rect, defects: Defects, limit: Size) {
     prove bad_and_obstacles(area, Defects { bad: defects.bad }).0 == bad
     prove bad_and_obstacles(area, Defects { bad: defects.bad }).1.is_empty()
     prove arrange(area, bad, [], limit) == alone.rects
-    prove arrange_both_ways(area, bad, obstacles, limit) == chosen.rects
+    prove arrange_with_and_without_obstacles(area, bad, obstacles, limit) == chosen.rects
     prove alone.rects.all(rect => is_allowed(rect, area, obstacles))
     prove areas.count_outside(area, alone.rects) <= areas.count_outside(area, chosen.rects)
 
