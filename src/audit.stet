@@ -1,10 +1,11 @@
 // Loads a defect file with the old reader, and finds out what the guider would see.
 import ./boxes { Plan }
 import ./camera { Amplifier, Camera }
+import ./counting { count_on, count_sacrificed }
 import ./defects { Defects, GuideBox }
 import ./geometry { Rect, covers }
 import ./legacy { Mask }
-import ./tally { Tally, Window, count_bad, count_on, count_sacrificed, is_harmless, shows }
+import ./tally { Tally, Window, count_bad, is_harmless, shows }
 
 // One of a file's rectangles, and the number of good pixels under it.
 pub data Slot { own: Rect, on_sensor: Rect, sacrificed: Int }
@@ -168,7 +169,7 @@ fn count_box(mask: Mask, box: GuideBox, camera: Camera, defects: Defects) -> Box
       }
     }
 
-    proof tally.count_by_amplifier(box.area, camera, index, defects.bad)
+    proof counting.count_by_amplifier(box.area, camera, index, defects.bad)
     part = amplifier.area.intersection(box.area) else continue
     count.bad += count_bad(part, defects)
     count.sacrificed += tally_area(mask, part, defects).sacrificed

@@ -1,13 +1,13 @@
 // Decides which guide boxes to keep, and has the writer spare them.
 import ./areas
 import ./camera { Camera }
+import ./counting { count_on, count_pixels }
 import ./cover
 import ./defect_file { slots_per_amplifier }
 import ./defects { Defects, GuideBox }
 import ./file_format { masks, table_masks }
 import ./geometry { Rect, covers }
 import ./margins { Margin }
-import ./tally { count_on, count_pixels }
 import ./writer { is_crowded, is_fit }
 
 // The file spares a box unless it's dropped. A spared box is blind if it has too few good pixels to
@@ -209,11 +209,11 @@ fn is_blind(box: GuideBox, camera: Camera, bad: [Rect]) -> Bool {
 
   off_sensor = box.area.without(camera.amplifiers.map(amplifier => amplifier.area))
   useless = off_sensor + box.area.clip(bad)
-  proof tally.count_of_all(box.area)
-  proof tally.same_count(
+  proof counting.count_of_all(box.area)
+  proof counting.same_count(
     box.area,
     (x, y) => not covers(useless, x, y),
-    (x, y) => tally.is_on(camera.amplifiers, x, y) and not covers(bad, x, y),
+    (x, y) => counting.is_on(camera.amplifiers, x, y) and not covers(bad, x, y),
   )
   areas.count_outside(box.area, useless) <= box.area.pixel_count() / 2
 }

@@ -2,12 +2,12 @@
 part proofs/cover
 
 import ./areas
+import ./counting { count_pixels, count_sacrificed }
 import ./defects { Defects }
 import ./geometry { Rect, covers, is_within_bounds }
 import ./margins { Margin }
 import ./merge
 import ./refine
-import ./tally { count_pixels, count_sacrificed }
 import ./zones
 
 // One amplifier's rectangles, and those among them whose margin an obstacle cut short.

@@ -1,9 +1,8 @@
-// Counts, pixel by pixel, what a mask gets wrong. It shares no code with the choice of rectangles.
-part proofs/tally
-
-import ./camera { Amplifier, Camera }
+// Counts, pixel by pixel, what a mask gets wrong. The audit judges the choice of rectangles by
+// this, so the two share no code beyond the basics of a Rect.
+import ./counting { count_in_row, count_pixels, count_sacrificed, same_count }
 import ./defects { Defects }
-import ./geometry { Rect, covers, times_covered }
+import ./geometry { Rect, covers }
 
 // Which pixels are masked in one area of the sensor, with the bottom row first.
 pub data Window { area: Rect, rows: List<List<Bool>> }
@@ -39,23 +38,6 @@ spec fn Window.is_harmless_at(self, defects: Defects, x: Int, y: Int) -> Bool {
   not (covers(defects.protected, x, y) and @masks(x, y))
 }
 
-spec fn count_in_row(area: Rect, y: Int, test: fn(Int, Int) -> Bool) -> Int {
-  range_list(area.left, area.right + 1).count(x => test(x, y))
-}
-
-pub spec fn count_pixels(area: Rect, test: fn(Int, Int) -> Bool) -> Int {
-  range_list(area.bottom, area.top + 1).sum(y => count_in_row(area, y, test))
-}
-
-pub spec fn is_on(amplifiers: [Amplifier], x: Int, y: Int) -> Bool {
-  any amplifier in amplifiers { amplifier.area.has(x, y) }
-}
-
-// Counts only where the area is on one of these amplifiers.
-pub spec fn count_on(amplifiers: [Amplifier], area: Rect, test: fn(Int, Int) -> Bool) -> Int {
-  count_pixels(area, (x, y) => is_on(amplifiers, x, y) and test(x, y))
-}
-
 // These are the counts for all of `area`, if the masked pixels are those in `masked`.
 pub spec fn Tally.is_exact(self, area: Rect, masked: [Rect], defects: Defects) -> Bool {
   @missed == count_pixels(area, (x, y) => covers(defects.bad, x, y) and not covers(masked, x, y))
@@ -67,10 +49,6 @@ pub spec fn Tally.is_exact(self, area: Rect, masked: [Rect], defects: Defects) -
         and covers(defects.protected, x, y),
     )
     and if @missed == 0 and @protected_lost == 0 { is_harmless(area, masked, defects) }
-}
-
-pub spec fn count_sacrificed(area: Rect, masked: [Rect], defects: Defects) -> Int {
-  count_pixels(area, (x, y) => covers(masked, x, y) and not covers(defects.bad, x, y))
 }
 
 pub spec fn is_harmless(area: Rect, masked: [Rect], defects: Defects) -> Bool {
@@ -91,20 +69,6 @@ pub spec fn shows(rows: [List<Bool>], area: Rect, masked: [Rect]) -> Bool {
     every across, is_masked in row {
       is_masked == covers(masked, area.left + across, area.bottom + up)
     }
-  }
-}
-
-pub proof fn same_count(area: Rect, one: fn(Int, Int) -> Bool, other: fn(Int, Int) -> Bool) {
-  require every x: Int, y: Int {
-    if area.has(x, y) { one(x, y) == other(x, y) }
-  }
-
-  claim count_pixels(area, one) == count_pixels(area, other)
-
-  prove every y in area.bottom..area.top + 1 {
-    count_in_row(area, y, one) == count_in_row(area, y, other)
-  } by {
-    count_same(range_list(area.left, area.right + 1), x => one(x, y), x => other(x, y))
   }
 }
 

@@ -2,13 +2,13 @@
 part proofs/writer
 
 import ./camera { Amplifier, Camera }
+import ./counting { count_pixels }
 import ./cover
 import ./defect_file { Table, slots_per_amplifier }
 import ./defects { Defects }
 import ./file_format { Edges, is_loadable, masks, slot_edges, table_masks, table_start, used_slots }
 import ./geometry { Rect, covers }
 import ./margins { Margin }
-import ./tally { count_pixels }
 
 // The amplifiers that have too few slots to mask their bad pixels and spare their protected ones.
 pub data TooFewSlots { amplifiers: List<Text> }

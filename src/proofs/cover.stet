@@ -34,7 +34,7 @@ proof fn good_pixels_add_up(area: Rect, rects: [Rect], defects: Defects, limit: 
     == count_sacrificed(area, rects, defects)
       + count_pixels(area, (x, y) => not covers(rects, x, y))
 
-  tally.count_of_two(
+  counting.count_of_two(
     area,
     (x, y) => not covers(defects.bad, x, y),
     (x, y) => covers(rects, x, y) and not covers(defects.bad, x, y),

@@ -104,9 +104,9 @@ proof fn same_loss(file: [u8], index: Int, amplifier: Amplifier, rects: [Rect], 
   }
 
   claim count_lost(file, index, amplifier, defects.bad)
-    == tally.count_sacrificed(amplifier.area, rects, defects)
+    == counting.count_sacrificed(amplifier.area, rects, defects)
 
-  tally.same_count(
+  counting.same_count(
     amplifier.area,
     (x, y) => table_masks(file, index, amplifier, x, y) and not covers(defects.bad, x, y),
     (x, y) => covers(rects, x, y) and not covers(defects.bad, x, y),

@@ -1,5 +1,19 @@
 // Why an area's pixels can be counted a rectangle or an amplifier at a time.
-part of tally
+part of counting
+
+pub proof fn same_count(area: Rect, one: fn(Int, Int) -> Bool, other: fn(Int, Int) -> Bool) {
+  require every x: Int, y: Int {
+    if area.has(x, y) { one(x, y) == other(x, y) }
+  }
+
+  claim count_pixels(area, one) == count_pixels(area, other)
+
+  prove every y in area.bottom..area.top + 1 {
+    count_in_row(area, y, one) == count_in_row(area, y, other)
+  } by {
+    count_same(range_list(area.left, area.right + 1), x => one(x, y), x => other(x, y))
+  }
+}
 
 proof fn counts_add_up<T: Exact>(
   items: [T],
