@@ -210,12 +210,13 @@ fn is_blind(box: GuideBox, camera: Camera, bad: [Rect]) -> Bool {
   off_sensor = box.area.without(camera.amplifiers.map(amplifier => amplifier.area))
   useless = off_sensor + box.area.clip(bad)
   proof counting.count_of_all(box.area)
-  proof counting.same_count(
+  proof counting.count_of_two(
     box.area,
-    (x, y) => not covers(useless, x, y),
+    (_, _) => true,
+    (x, y) => covers(useless, x, y),
     (x, y) => counting.is_on(camera.amplifiers, x, y) and not covers(bad, x, y),
   )
-  areas.count_outside(box.area, useless) <= box.area.pixel_count() / 2
+  areas.count_covered(box.area, useless) >= box.area.pixel_count().ceil_div(2)
 }
 
 // Each amplifier has its own slots, so only those that the box touches have a say.

@@ -1,7 +1,7 @@
 // Chooses one amplifier's rectangles.
 part proofs/cover
 
-import ./areas
+import ./areas { count_covered }
 import ./counting { count_pixels, count_sacrificed }
 import ./defects { Defects }
 import ./geometry { Rect, covers, is_within_bounds }
@@ -117,7 +117,7 @@ fn arrange_with_and_without_obstacles(
 
   if arrange(area, bad, [], limit) is some(alone)
       and alone.all(rect => is_allowed(rect, area, obstacles))
-      and areas.count_outside(area, alone) > areas.count_outside(area, around) {
+      and count_covered(area, alone) < count_covered(area, around) {
     return alone
   }
 

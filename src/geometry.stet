@@ -23,16 +23,6 @@ pub fn Rect.height(self) -> Int {
 
 pub fn Rect.pixel_count(self) -> Int { @width() * @height() }
 
-// A pixel counts once for each rectangle that holds it. No list is long enough to overflow an i128.
-pub fn total_pixels(rects: [Rect]) -> i128 {
-  claim result == rects.sum(rect => rect.pixel_count())
-
-  var total: i128 = 0
-  for rect in rects { total += rect.pixel_count() }
-
-  total
-}
-
 pub spec fn Rect.has(self, x: Int, y: Int) -> Bool { @left <= x <= @right and @bottom <= y <= @top }
 
 pub spec fn covers(rects: [Rect], x: Int, y: Int) -> Bool {
@@ -156,22 +146,19 @@ pub fn Rect.halves(self) -> (Rect, Rect)? {
   }
 }
 
-// Returns the parts of this rectangle that are to the left and to the right of a hole in it.
-fn Rect.beside(self, hole: Rect) -> List<Rect> {
-  require @overlaps(hole)
+// Returns the parts of this rectangle that are left of, right of, below and above a hole in it.
+fn Rect.around(self, hole: Rect) -> List<Rect> {
+  require @contains(hole)
 
   var parts = List<Rect>()
+  parts.reserve(4)
   if @left < hole.left { parts.push(Rect { ..self, right: hole.left - 1 }) }
   if hole.right < @right { parts.push(Rect { ..self, left: hole.right + 1 }) }
-  parts
-}
+  if @bottom < hole.bottom {
+    parts.push(Rect { ..hole, bottom: @bottom, top: hole.bottom - 1 })
+  }
 
-fn Rect.below_and_above(self, hole: Rect) -> List<Rect> {
-  require @overlaps(hole)
-
-  var parts = List<Rect>()
-  if @bottom < hole.bottom { parts.push(Rect { ..self, top: hole.bottom - 1 }) }
-  if hole.top < @top { parts.push(Rect { ..self, bottom: hole.top + 1 }) }
+  if hole.top < @top { parts.push(Rect { ..hole, bottom: hole.top + 1, top: @top }) }
   parts
 }
 
@@ -191,6 +178,9 @@ pub fn Rect.without(self, holes: [Rect]) -> List<Rect> {
   }
 
   claim every x: Int, y: Int { times_covered(result, x, y) <= 1 }
+
+  // Refining asks this over and over, and usually no hole is in the way.
+  if not @overlaps_any(holes) { return [self] }
 
   var kept = List<Rect>()
   var pending: List<(Rect, List<Rect>)> = [(self, @clip(holes).sorted())]
@@ -213,8 +203,7 @@ pub fn Rect.without(self, holes: [Rect]) -> List<Rect> {
       continue
     }
 
-    column = Rect { ..part, left: hole.left, right: hole.right }
-    around = part.beside(hole) + column.below_and_above(hole)
+    around = part.around(hole)
     prove every x: Int, y: Int {
       covers(around, x, y) == (part.has(x, y) and not hole.has(x, y))
     }

@@ -1,5 +1,6 @@
 // Wins back good pixels after merging, whose early joins couldn't take the later ones into account.
-import ./geometry { Rect, covers, covers_all, total_pixels }
+import ./areas { count_covered }
+import ./geometry { Rect, covers, covers_all }
 import ./survey { Split, Survey }
 
 // Whatever is inside an allowed rectangle is allowed too.
@@ -22,6 +23,8 @@ pub fn improve(
     result.all(rect => is_allowed(rect))
   }
 
+  // Joining and shrinking never reach beyond this.
+  area = geometry.bounds(rects) else return []
   var survey = Survey.new(bad)
   var best = shrink(rects, edit survey, limit)
   loop {
@@ -43,16 +46,10 @@ pub fn improve(
       trials.push(shrink(fewer, edit survey, limit))
     }
 
-    next = trials.min_by(trial => masked_count(trial)) else return best
-    if masked_count(next) >= masked_count(best) { return best }
+    next = trials.min_by(trial => count_covered(area, trial)) else return best
+    if count_covered(area, next) >= count_covered(area, best) { return best }
     best = next
   }
-}
-
-fn masked_count(rects: [Rect]) -> i128 {
-  var parts = List<Rect>()
-  for index, rect in rects { parts.append(rect.without(rects[..index])) }
-  total_pixels(parts)
 }
 
 fn with_a_pair_joined(rects: [Rect], is_allowed: fn(Rect) -> Bool) -> List<List<Rect>> {

@@ -2,7 +2,8 @@
 // obstacle. It pays little heed to how many good pixels they hold.
 part proofs/zones
 
-import ./geometry { Rect, covers, covers_all, is_within_bounds, total_pixels }
+import ./areas { total_pixels }
+import ./geometry { Rect, covers, covers_all, is_within_bounds }
 
 pub spec fn is_solution(zones: [Rect], bad: [Rect], obstacles: [Rect], limit: Int) -> Bool {
   are_allowed(zones, obstacles, limit) and covers_all(zones, bad)

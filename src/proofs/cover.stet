@@ -19,25 +19,25 @@ pub proof fn sparing_is_free(area: Rect, defects: Defects, limit: Size) {
     prove arrange(area, bad, [], limit) == alone.rects
     prove arrange_with_and_without_obstacles(area, bad, obstacles, limit) == chosen.rects
     prove alone.rects.all(rect => is_allowed(rect, area, obstacles))
-    prove areas.count_outside(area, alone.rects) <= areas.count_outside(area, chosen.rects)
+    prove count_covered(area, chosen.rects) <= count_covered(area, alone.rects)
 
-    // Both share out the same good pixels, so the one that leaves more outside sacrifices fewer.
-    good_pixels_add_up(area, alone.rects, defects, limit)
-    good_pixels_add_up(area, chosen.rects, defects, limit)
+    // Both mask the same bad pixels, so the one that masks fewer pixels sacrifices fewer.
+    masked_pixels_add_up(area, alone.rects, defects, limit)
+    masked_pixels_add_up(area, chosen.rects, defects, limit)
   }
 }
 
-// Each good pixel is either sacrificed or outside the rectangles, and no bad one is either.
-proof fn good_pixels_add_up(area: Rect, rects: [Rect], defects: Defects, limit: Int) {
+// The rectangles mask all of the area's bad pixels, and whatever else they mask is sacrificed.
+proof fn masked_pixels_add_up(area: Rect, rects: [Rect], defects: Defects, limit: Int) {
   require keeps_rules(rects, area, defects, limit)
-  claim count_pixels(area, (x, y) => not covers(defects.bad, x, y))
-    == count_sacrificed(area, rects, defects)
-      + count_pixels(area, (x, y) => not covers(rects, x, y))
+  claim count_pixels(area, (x, y) => covers(rects, x, y))
+    == count_pixels(area, (x, y) => covers(defects.bad, x, y))
+      + count_sacrificed(area, rects, defects)
 
   counting.count_of_two(
     area,
-    (x, y) => not covers(defects.bad, x, y),
+    (x, y) => covers(rects, x, y),
+    (x, y) => covers(defects.bad, x, y),
     (x, y) => covers(rects, x, y) and not covers(defects.bad, x, y),
-    (x, y) => not covers(rects, x, y),
   )
 }
