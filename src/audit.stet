@@ -1,5 +1,5 @@
 // Loads a defect file with the old reader, and finds out what the guider would see.
-import ./boxes { Plan }
+import ./boxes { Verdict }
 import ./camera { Amplifier, Camera }
 import ./counting { count_on, count_sacrificed }
 import ./defects { Defects, GuideBox }
@@ -15,6 +15,9 @@ pub data Finding { amplifier: Amplifier, slots: List<Slot>, tally: Tally }
 
 // What a file does to one guide box.
 pub data BoxCount { box: GuideBox, bad: Int = 0, sacrificed: Int = 0 }
+
+// What a file does to each amplifier, and to each box with the most wanted first.
+pub data Reading { findings: List<Finding>, box_counts: List<BoxCount> }
 
 pub type Fault =
   | unreadable(Text)
@@ -43,15 +46,34 @@ spec fn Finding.has_slots_of(self, index: Int) -> Bool {
     }
 }
 
-// There's a finding for each amplifier, and it's true of whichever pixels the old reader showed.
-spec fn are_faithful(findings: [Finding], camera: Camera, defects: Defects) -> Bool {
-  findings.map(finding => finding.amplifier) == camera.amplifiers
-    and (every index, finding in findings { finding.has_slots_of(index) })
-    and every masked: List<Rect> {
-      if reader_showed(masked) {
-        every finding in findings { finding.is_exact(masked, defects) }
-      }
+// There are no pixels in a gap between amplifiers, or beyond the sensor.
+spec fn BoxCount.is_exact(self, amplifiers: [Amplifier], masked: [Rect], bad: [Rect]) -> Bool {
+  @bad == count_on(amplifiers, @box.area, (x, y) => covers(bad, x, y))
+    and @sacrificed
+      == count_on(amplifiers, @box.area, (x, y) => covers(masked, x, y) and not covers(bad, x, y))
+}
+
+// The counts are true of whichever pixels the old reader showed.
+spec fn BoxCount.is_faithful(self, camera: Camera, defects: Defects) -> Bool {
+  every masked: List<Rect> {
+    if reader_showed(masked) and camera.has_no_overlap() {
+      @is_exact(camera.amplifiers, masked, defects.bad)
     }
+  }
+}
+
+// There's a finding for each amplifier and a count for each box, and they're true of whichever
+// pixels the old reader showed.
+spec fn Reading.is_faithful(self, camera: Camera, defects: Defects) -> Bool {
+  @findings.map(finding => finding.amplifier) == camera.amplifiers
+    and (every index, finding in @findings { finding.has_slots_of(index) })
+    and (every masked: List<Rect> {
+      if reader_showed(masked) {
+        every finding in @findings { finding.is_exact(masked, defects) }
+      }
+    })
+    and @box_counts.map(count => count.box) == boxes.ranked(defects.boxes)
+    and every count in @box_counts { count.is_faithful(camera, defects) }
 }
 
 // A call for each row is slow, and one for a whole amplifier would hold several copies of its mask.
@@ -92,71 +114,6 @@ fn examine(mask: Mask, index: Size, amplifier: Amplifier, defects: Defects) -> F
   Finding { amplifier, slots, tally: tally_area(mask, amplifier.area, defects) }
 }
 
-// Returns a finding for each amplifier.
-pub fn read_back(camera: Camera, defects: Defects, file: [u8]) -> List<Finding> {
-  claim before Mask.load(layout, loaded) { layout == camera and loaded == file }
-  claim if succeeds { are_faithful(result, camera, defects) }
-
-  mask = Mask.load(camera, file) catch e { fail Fault.unreadable(e.message) }
-  var findings = List<Finding>()
-  for index, amplifier in camera.amplifiers {
-    findings.push(examine(mask, index, amplifier, defects))
-  }
-
-  findings
-}
-
-// Like `read_back`, but fails unless the file is fit for the guider.
-pub fn verify(camera: Camera, defects: Defects, file: [u8]) -> List<Finding> {
-  claim before Mask.load(layout, loaded) { layout == camera and loaded == file }
-  claim if succeeds { are_faithful(result, camera, defects) }
-  claim if succeeds {
-    every masked: List<Rect> {
-      if reader_showed(masked) {
-        every amplifier in camera.amplifiers { is_harmless(amplifier.area, masked, defects) }
-      }
-    }
-  }
-
-  claim if succeeds {
-    every finding in result {
-      finding.tally.is_safe()
-        and every slot in finding.slots { finding.amplifier.area.contains(slot.on_sensor) }
-    }
-  }
-
-  findings = read_back(camera, defects, file)
-  if findings.any(finding => finding.tally.missed != 0) { fail Fault.misses_bad_pixel }
-  if findings.any(finding => finding.tally.protected_lost != 0) { fail Fault.masks_protected_pixel }
-  findings
-}
-
-pub fn total(findings: [Finding]) -> Tally {
-  claim result.sacrificed == findings.sum(finding => finding.tally.sacrificed)
-  claim result.missed == findings.sum(finding => finding.tally.missed)
-  claim result.protected_lost == findings.sum(finding => finding.tally.protected_lost)
-
-  var sum = Tally {}
-  for finding in findings { sum.add(finding.tally) }
-  sum
-}
-
-// There are no pixels in a gap between amplifiers, or beyond the sensor.
-spec fn BoxCount.is_exact(self, amplifiers: [Amplifier], masked: [Rect], bad: [Rect]) -> Bool {
-  @bad == count_on(amplifiers, @box.area, (x, y) => covers(bad, x, y))
-    and @sacrificed
-      == count_on(amplifiers, @box.area, (x, y) => covers(masked, x, y) and not covers(bad, x, y))
-}
-
-// The counts are true of whichever pixels the old reader showed.
-spec fn BoxCount.is_faithful(self, camera: Camera, defects: Defects) -> Bool {
-  every masked: List<Rect> {
-    if reader_showed(masked) and camera.has_no_overlap() {
-      @is_exact(camera.amplifiers, masked, defects.bad)
-    }
-  }
-}
-
 // A box may reach far beyond the sensor, so this reads only its parts that are on an amplifier.
 fn count_box(mask: Mask, box: GuideBox, camera: Camera, defects: Defects) -> BoxCount {
   claim result.box == box and result.is_faithful(camera, defects)
@@ -178,40 +135,67 @@ fn count_box(mask: Mask, box: GuideBox, camera: Camera, defects: Defects) -> Box
   count
 }
 
-// Returns a count for each box, with the most wanted first.
-pub fn read_back_boxes(camera: Camera, defects: Defects, file: [u8]) -> List<BoxCount> {
+pub fn read_back(camera: Camera, defects: Defects, file: [u8]) -> Reading {
   claim before Mask.load(layout, loaded) { layout == camera and loaded == file }
-  claim if succeeds {
-    result.map(count => count.box) == boxes.ranked(defects.boxes)
-  }
-
-  claim if succeeds {
-    every count in result { count.is_faithful(camera, defects) }
-  }
+  claim if succeeds { result.is_faithful(camera, defects) }
 
   mask = Mask.load(camera, file) catch e { fail Fault.unreadable(e.message) }
-  var counts = List<BoxCount>()
-  for box in boxes.ranked(defects.boxes) { counts.push(count_box(mask, box, camera, defects)) }
-  counts
+  var findings = List<Finding>(), box_counts = List<BoxCount>()
+  for index, amplifier in camera.amplifiers {
+    findings.push(examine(mask, index, amplifier, defects))
+  }
+
+  for box in boxes.ranked(defects.boxes) { box_counts.push(count_box(mask, box, camera, defects)) }
+  Reading { findings, box_counts }
 }
 
-// Like `read_back_boxes`, but fails unless the plan's file spares its kept and blind boxes.
-pub fn verify_boxes(camera: Camera, defects: Defects, plan: Plan) -> List<BoxCount> {
-  proved require plan.has_boxes_of(defects)
-  claim before Mask.load(layout, loaded) { layout == camera and loaded == plan.file }
+// Like `read_back`, but fails unless the file is fit for the guider and spares each box that these
+// verdicts say it does.
+pub fn verify(camera: Camera, defects: Defects, file: [u8], verdicts: [Verdict] = []) -> Reading {
+  proved require boxes.are_in_order(verdicts, defects)
+  claim before Mask.load(layout, loaded) { layout == camera and loaded == file }
+  claim if succeeds { result.is_faithful(camera, defects) }
   claim if succeeds {
-    result.size == plan.verdicts.size and every index, count in result {
-      verdict = plan.verdicts[index]
-      count.box == verdict.box
-        and count.is_faithful(camera, defects)
-        and if verdict.state.is_spared { count.sacrificed == 0 }
+    every masked: List<Rect> {
+      if reader_showed(masked) {
+        every amplifier in camera.amplifiers { is_harmless(amplifier.area, masked, defects) }
+      }
     }
   }
 
-  counts = read_back_boxes(camera, defects, plan.file)
-  for index, verdict in plan.verdicts {
-    if verdict.state.is_spared and counts[index].sacrificed != 0 { fail Fault.masks_spared_box }
+  claim if succeeds {
+    every finding in result.findings {
+      finding.tally.is_safe()
+        and every slot in finding.slots { finding.amplifier.area.contains(slot.on_sensor) }
+    }
   }
 
-  counts
+  claim if succeeds {
+    result.box_counts.size == verdicts.size and every index, count in result.box_counts {
+      count.box == verdicts[index].box
+        and if verdicts[index].state.is_spared { count.sacrificed == 0 }
+    }
+  }
+
+  reading = read_back(camera, defects, file)
+  findings = reading.findings
+  if findings.any(finding => finding.tally.missed != 0) { fail Fault.misses_bad_pixel }
+  if findings.any(finding => finding.tally.protected_lost != 0) { fail Fault.masks_protected_pixel }
+  for index, verdict in verdicts {
+    if verdict.state.is_spared and reading.box_counts[index].sacrificed != 0 {
+      fail Fault.masks_spared_box
+    }
+  }
+
+  reading
+}
+
+pub fn total(findings: [Finding]) -> Tally {
+  claim result.sacrificed == findings.sum(finding => finding.tally.sacrificed)
+  claim result.missed == findings.sum(finding => finding.tally.missed)
+  claim result.protected_lost == findings.sum(finding => finding.tally.protected_lost)
+
+  var sum = Tally {}
+  for finding in findings { sum.add(finding.tally) }
+  sum
 }

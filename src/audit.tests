@@ -1,4 +1,3 @@
-import ./boxes { Verdict }
 import ./defect_file
 import ./samples { one_amplifier, pixel, rect }
 
@@ -8,7 +7,8 @@ const listed = Defects { bad: [pixel(11, 1), pixel(13, 3)], protected: [rect(13,
 fn file_of(rects: [Rect]) -> List<u8> { defect_file.encode(guider, [rects]) }
 
 test "a good pixel under two rectangles is sacrificed once" {
-  findings = verify(guider, listed, file_of([rect(10, 12, 1, 1), rect(12, 12, 0, 2), pixel(13, 3)]))
+  file = file_of([rect(10, 12, 1, 1), rect(12, 12, 0, 2), pixel(13, 3)])
+  findings = verify(guider, listed, file).findings
   expect findings[0].tally == Tally { sacrificed: 4 }
   expect findings[0].slots.map(slot => slot.sacrificed) == [2, 3, 0]
   expect findings[0].slots[0]
@@ -37,24 +37,18 @@ test "every row is counted once, however many calls it takes" {
   height = each(63, 64, 65, 128, 129)
   area = rect(0, 1, 5, 4 + height)
   camera = one_amplifier(area)
-  findings =
+  reading =
     verify(camera, Defects { bad: [pixel(1, area.top)] }, defect_file.encode(camera, [[area]]))
-  expect total(findings).sacrificed == 2 * height - 1
+  expect total(reading.findings).sacrificed == 2 * height - 1
 }
 
 test "a file that masks a good pixel in a box is refused unless the box is dropped" {
   box = GuideBox { name: "vega", rank: 1, area: rect(0, 11, 0, 2) }
   defects = Defects { ..listed, boxes: [box] }
   file = file_of([rect(11, 13, 1, 3)])
-  expect verify_boxes(guider, defects, Plan {
-    file,
-    cut_short: [[]],
-    verdicts: [Verdict { box, state: each(:kept, :blind) }],
-  }) fails :masks_spared_box
-
-  expect verify_boxes(guider, defects, Plan {
-    file,
-    cut_short: [[]],
-    verdicts: [Verdict { box, state: :dropped }],
-  }) == [BoxCount { box, bad: 1, sacrificed: 1 }]
+  expect verify(guider, defects, file, [
+    Verdict { box, state: each(:kept, :blind) },
+  ]) fails :masks_spared_box
+  expect verify(guider, defects, file, [Verdict { box, state: :dropped }]).box_counts
+    == [BoxCount { box, bad: 1, sacrificed: 1 }]
 }

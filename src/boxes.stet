@@ -81,8 +81,8 @@ pub spec fn Plan.is_right(self, camera: Camera, defects: Defects) -> Bool {
 }
 
 // The verdicts line up with any other list that's made from `ranked`.
-pub spec fn Plan.has_boxes_of(self, defects: Defects) -> Bool {
-  @verdicts.map(verdict => verdict.box) == ranked(defects.boxes)
+pub spec fn are_in_order(verdicts: [Verdict], defects: Defects) -> Bool {
+  verdicts.map(verdict => verdict.box) == ranked(defects.boxes)
 }
 
 pub fn ranked(boxes: [GuideBox]) -> List<GuideBox> {
@@ -96,7 +96,7 @@ pub fn ranked(boxes: [GuideBox]) -> List<GuideBox> {
 pub fn make_plan(camera: Camera, defects: Defects, margin: Margin = 0) -> Plan {
   claim never panics except ["deep recursion"]
   claim if succeeds {
-    result.is_right(camera, defects) and result.has_boxes_of(defects)
+    result.is_right(camera, defects) and are_in_order(result.verdicts, defects)
   }
 
   claim if succeeds {

@@ -3,7 +3,7 @@
 import cli
 import io
 import system
-import ./audit { BoxCount, Finding }
+import ./audit { Reading }
 import ./boxes { Plan, State, Verdict }
 import ./camera { Camera, are_described_by }
 import ./defect_file { slots_per_amplifier }
@@ -14,45 +14,21 @@ import ./report
 import ./syntax { InvalidLine }
 import ./writer
 
-// Nothing is saved but to --out. The bytes keep the rules for the camera and the list that the
-// command line named, and have passed the check through the old reader with those same two.
+// Nothing is saved but to --out, and only the file that was planned for the camera, the list and
+// the margin that the command line gave. It keeps the rules of SPEC.md and those for boxes, meets
+// the need, and has passed the check through the old reader.
 claim before io.save(path, saved) {
   any cli.read<Command>(_, _, _, _, _) returned command {
     command is :write(camera_file, defects_file, output)
       and path == output.out.path()
-      and any audit.verify(camera, defects, file) returned _ {
-        file == saved
-          and were_read(camera, defects, camera_file, defects_file)
-          and writer.is_fit(saved, camera, defects)
-      }
-  }
-}
-
-// What's saved spares each box that's kept or blind, no box was dropped that needn't be, and at
-// least as many as the command line asked for are kept and mostly good. The boxes have passed their
-// check through the old reader.
-claim before io.save(_, saved) {
-  any cli.read<Command>(_, _, _, _, _) returned command {
-    command is :write(camera_file, defects_file, output)
-      and any audit.verify_boxes(camera, defects, plan) returned _ {
-        plan.file == saved
-          and were_read(camera, defects, camera_file, defects_file)
-          and plan.is_right(camera, defects)
-          and plan.verdicts.count(verdict => {
-            verdict.state is :kept and boxes.is_mostly_good(verdict.box, camera, defects.bad)
-          }) >= value_of_digits(output.need, 10)
-      }
-  }
-}
-
-// What's saved was made with the margin that the command line asked for.
-claim before io.save(_, saved) {
-  any cli.read<Command>(_, _, _, _, _) returned command {
-    command is :write(camera_file, defects_file, output)
       and any boxes.make_plan(camera, defects, margin) returned plan {
-        plan.file == saved
+        saved == plan.file
           and were_read(camera, defects, camera_file, defects_file)
           and margin == value_of_digits(output.margin, 10)
+          and writer.is_fit(saved, camera, defects)
+          and plan.is_right(camera, defects)
+          and count_usable(plan.verdicts, camera, defects) >= value_of_digits(output.need, 10)
+          and audit.verify(camera, defects, saved, plan.verdicts) returned _
       }
   }
 }
@@ -115,6 +91,13 @@ spec fn were_read(
     and camera.has_no_overlap()
 }
 
+// The number of boxes that are shown as kept, and really are mostly good pixels.
+spec fn count_usable(verdicts: [Verdict], camera: Camera, defects: Defects) -> Int {
+  verdicts.count(verdict => {
+    verdict.state is :kept and boxes.is_mostly_good(verdict.box, camera, defects.bad)
+  })
+}
+
 // No file at all could keep the rules for the camera and the list that this command names.
 spec fn is_hopeless(command: Command) -> Bool {
   (camera_file, defects_file) = match command {
@@ -142,7 +125,7 @@ fn read_inputs(camera_file: cli.File, defects_file: cli.File) -> (Camera, Defect
   (camera, defects)
 }
 
-fn make_plan(camera: Camera, defects: Defects, margin: MarginDigits) -> Plan {
+fn plan_or_refuse(camera: Camera, defects: Defects, margin: MarginDigits) -> Plan {
   pixels = margin.parse_digits(10) else panic("a margin is digits")
   boxes.make_plan(camera, defects, pixels) catch e {
     names = e.amplifiers.join(", ")
@@ -152,16 +135,10 @@ fn make_plan(camera: Camera, defects: Defects, margin: MarginDigits) -> Plan {
   }
 }
 
-fn verify(camera: Camera, defects: Defects, file: [u8]) -> List<Finding> {
-  audit.verify(camera, defects, file) catch fault {
-    panic("the new writer's file is wrong: {fault}")
-  }
-}
+fn check_or_panic(camera: Camera, defects: Defects, plan: Plan) -> Reading {
+  proved require boxes.are_in_order(plan.verdicts, defects)
 
-fn verify_boxes(camera: Camera, defects: Defects, plan: Plan) -> List<BoxCount> {
-  proved require plan.has_boxes_of(defects)
-
-  audit.verify_boxes(camera, defects, plan) catch fault {
+  audit.verify(camera, defects, plan.file, plan.verdicts) catch fault {
     panic("the new writer's file is wrong: {fault}")
   }
 }
@@ -212,15 +189,16 @@ fn write(
 ) {
   // The report is about the file that was saved.
   claim before print(text) {
-    any audit.verify(camera, defects, file) returned findings {
+    any boxes.make_plan(camera, defects, _) returned plan {
       were_read(camera, defects, camera_file, defects_file)
-        and (any io.save(_, saved, _) returned _ { saved == file })
-        and any audit.verify_boxes(same_camera, same_defects, plan) returned counts {
+        and plan.is_right(camera, defects)
+        and (any io.save(_, saved, _) returned _ { saved == plan.file })
+        and any audit.verify(same_camera, same_defects, file, verdicts) returned reading {
           same_camera == camera
             and same_defects == defects
-            and plan.file == file
-            and plan.is_right(camera, defects)
-            and text == report.written(findings, plan.verdicts, counts)
+            and file == plan.file
+            and verdicts == plan.verdicts
+            and text == report.written(reading, verdicts)
         }
     }
   }
@@ -241,13 +219,12 @@ fn write(
   refuse_to_overwrite(camera_file, out)
   refuse_to_overwrite(defects_file, out)
 
-  plan = make_plan(camera, defects, margin)
+  plan = plan_or_refuse(camera, defects, margin)
   refuse_too_few_boxes(plan.verdicts, need)
-  findings = verify(camera, defects, plan.file)
-  counts = verify_boxes(camera, defects, plan)
+  reading = check_or_panic(camera, defects, plan)
   io.save(out.path(), plan.file) catch e { fail Failure.write_failed("{e.unquoted()}") }
   warn(report.margin_warnings(camera, plan.cut_short))
-  print(report.written(findings, plan.verdicts, counts))
+  print(report.written(reading, plan.verdicts))
 }
 
 fn compare(camera_file: cli.File, defects_file: cli.File, margin: MarginDigits) {
@@ -255,21 +232,16 @@ fn compare(camera_file: cli.File, defects_file: cli.File, margin: MarginDigits) 
 
   (camera, defects) = read_inputs(camera_file, defects_file)
   old_file = Legacy.write(camera, defects.bad)
-  (old_findings, old_counts) = (
-    audit.read_back(camera, defects, old_file),
-    audit.read_back_boxes(camera, defects, old_file),
-  ) catch fault {
+  old_reading = audit.read_back(camera, defects, old_file) catch fault {
     panic("the old writer's file is malformed: {fault}")
   }
 
-  plan = make_plan(camera, defects, margin) catch refusal {
-    print(report.comparison(old_findings, none) + report.box_comparison(old_counts, none))
+  plan = plan_or_refuse(camera, defects, margin) catch refusal {
+    print(report.comparison(old_reading, none))
     fail refusal
   }
 
-  findings = verify(camera, defects, plan.file)
-  counts = verify_boxes(camera, defects, plan)
-  print(report.comparison(old_findings, findings) + report.box_comparison(old_counts, counts))
+  print(report.comparison(old_reading, check_or_panic(camera, defects, plan)))
 }
 
 fn run(command: Command) {

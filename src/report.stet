@@ -1,6 +1,6 @@
 // The tables that the commands print.
 import unicode
-import ./audit { BoxCount, Finding }
+import ./audit { BoxCount, Finding, Reading }
 import ./boxes { Verdict }
 import ./camera { Camera }
 import ./geometry { Rect }
@@ -54,7 +54,7 @@ fn totals_table(findings: [Finding]) -> Text {
 fn slot_count(findings: [Finding]) -> Int { findings.sum(finding => finding.slots.size) }
 
 // Says where good pixels were sacrificed, and how many.
-pub fn sacrifices(findings: [Finding]) -> Text {
+fn sacrifices(findings: [Finding]) -> Text {
   claim result.ends_with(unicode.format_table(totals_rows(findings), [:left, :right, :right]))
 
   "{rectangle_table(findings)}\n{totals_table(findings)}"
@@ -85,25 +85,20 @@ fn verdict_rows(verdicts: [Verdict], counts: [BoxCount]) -> List<List<Text>> {
   rows
 }
 
-// Adds a table of the boxes, if there are any, to the report of what was sacrificed.
-pub fn written(findings: [Finding], verdicts: [Verdict], counts: [BoxCount]) -> Text {
-  claim result.starts_with(sacrifices(findings))
+// Says what was sacrificed, and then what became of the boxes, if there are any.
+pub fn written(reading: Reading, verdicts: [Verdict]) -> Text {
+  claim result.starts_with(sacrifices(reading.findings))
   claim if verdicts.is_empty() {
-    result == sacrifices(findings)
+    result == sacrifices(reading.findings)
   } else {
-    result.ends_with(unicode.format_table(verdict_rows(verdicts, counts), [
-      :left,
-      :right,
-      :left,
-      :right,
-      :right,
-    ]))
+    rows = verdict_rows(verdicts, reading.box_counts)
+    result.ends_with(unicode.format_table(rows, [:left, :right, :left, :right, :right]))
   }
 
-  if verdicts.is_empty() { return sacrifices(findings) }
-  box_table =
-    unicode.format_table(verdict_rows(verdicts, counts), [:left, :right, :left, :right, :right])
-  "{sacrifices(findings)}\n{box_table}"
+  if verdicts.is_empty() { return sacrifices(reading.findings) }
+  box_rows = verdict_rows(verdicts, reading.box_counts)
+  box_table = unicode.format_table(box_rows, [:left, :right, :left, :right, :right])
+  "{sacrifices(reading.findings)}\n{box_table}"
 }
 
 // Names each rectangle whose margin was cut short, as the table of rectangles does.
@@ -130,32 +125,39 @@ fn comparison_row(name: Str, writer: Str, findings: [Finding]) -> List<Text> {
   ]
 }
 
-// Sets the two writers' files side by side. The new writer has no findings if it made no file.
-pub fn comparison(old_findings: [Finding], new_findings: [Finding]?) -> Text {
+fn amplifier_comparison(older: Reading, newer: Reading?) -> Text {
   var rows: List<List<Text>> = [
     ["amplifier", "writer", "rectangles", "missed", "sacrificed", "protected"],
   ]
-  for index, finding in old_findings {
+  for index, finding in older.findings {
     name = finding.amplifier.name
     rows.push(comparison_row(name, "old", [finding]))
-    if new_findings is some(new) { rows.push(comparison_row(name, "new", [new[index]])) }
+    if newer is some(new) {
+      rows.push(comparison_row(name, "new", [new.findings[index]]))
+    }
   }
 
-  rows.push(comparison_row("total", "old", old_findings))
-  if new_findings is some(new) { rows.push(comparison_row("total", "new", new)) }
+  rows.push(comparison_row("total", "old", older.findings))
+  if newer is some(new) { rows.push(comparison_row("total", "new", new.findings)) }
   unicode.format_table(rows, [:left, :left, :right, :right, :right, :right])
 }
 
-// Returns what follows the comparison: a blank line and a table, or nothing if there are no boxes.
-pub fn box_comparison(old_counts: [BoxCount], new_counts: [BoxCount]?) -> Text {
-  if old_counts.is_empty() { return "" }
-
+fn box_comparison(older: Reading, newer: Reading?) -> Text {
   var rows: List<List<Text>> = [["box", "writer", "sacrificed"]]
-  for index, count in old_counts {
+  for index, count in older.box_counts {
     name = count.box.name
     rows.push([name, "old", "{count.sacrificed}"])
-    if new_counts is some(new) { rows.push([name, "new", "{new[index].sacrificed}"]) }
+    if newer is some(new) {
+      rows.push([name, "new", "{new.box_counts[index].sacrificed}"])
+    }
   }
 
-  "\n{unicode.format_table(rows, [:left, :left, :right])}"
+  unicode.format_table(rows, [:left, :left, :right])
+}
+
+// Sets the two writers' files side by side. The new writer has no reading if it made no file.
+pub fn comparison(older: Reading, newer: Reading?) -> Text {
+  amplifier_table = amplifier_comparison(older, newer)
+  if older.box_counts.is_empty() { return amplifier_table }
+  "{amplifier_table}\n{box_comparison(older, newer)}"
 }

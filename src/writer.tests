@@ -19,7 +19,7 @@ fn expect_outcome(camera: Camera, defects: Defects) {
   mask = Mask.load(camera, file)
   expected = count_mistakes(mask, small_sensor, defects)
   expect expected.missed == 0 and expected.protected_lost == 0
-  expect audit.total(audit.verify(camera, defects, file)) == expected
+  expect audit.total(audit.verify(camera, defects, file).findings) == expected
 
   for index, amplifier in camera.amplifiers {
     for slot in mask.slots(index) {
@@ -57,7 +57,8 @@ test "a long list that needs all 8 slots is written, and one that needs 9 is ref
     }
 
     if slow_model.can_fit(area, small, 8) {
-      expect audit.verify(camera, defects, make_file(camera, defects).file)[0].slots.size == 8
+      expect audit.verify(camera, defects, make_file(camera, defects).file).findings[0].slots.size
+        == 8
       written += 1
     } else {
       expect make_file(camera, defects) fails TooFewSlots { .. }
@@ -79,6 +80,6 @@ test "the counts for the old writer's file are exact" (corners: [Corner; 4], nig
   camera = quadrants(corners)
   defects = night.defects()
   file = Legacy.write(camera, defects.bad)
-  expect audit.total(audit.read_back(camera, defects, file))
+  expect audit.total(audit.read_back(camera, defects, file).findings)
     == count_mistakes(Mask.load(camera, file), small_sensor, defects)
 }
