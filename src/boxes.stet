@@ -8,7 +8,7 @@ import ./defects { Defects, GuideBox }
 import ./file_format { masks, table_masks }
 import ./geometry { Rect, covers }
 import ./margins { Margin }
-import ./writer { is_crowded, is_fit }
+import ./writer { Written, is_crowded, is_fit }
 
 // The file spares a box unless it's dropped. A spared box is blind if it has too few good pixels to
 // guide on, and otherwise it's kept.
@@ -20,11 +20,8 @@ pub table State | is_spared: Bool {
 
 pub data Verdict { box: GuideBox, state: State }
 
-pub data Plan {
-  file: List<u8>,
-  cut_short: List<List<Rect>>,  // each amplifier's rectangles whose margin was cut short
-  verdicts: List<Verdict>,      // what became of each box, with the most wanted first
-}
+// What was written, and what became of each box, with the most wanted first.
+pub data Plan { written: Written, verdicts: List<Verdict> }
 
 // The file masks no good pixel in the box.
 spec fn spares(file: [u8], box: GuideBox, camera: Camera, bad: [Rect]) -> Bool {
@@ -75,7 +72,7 @@ spec fn are_ranked(boxes: [GuideBox], listed: [GuideBox]) -> Bool {
 
 pub spec fn Plan.is_right(self, camera: Camera, defects: Defects) -> Bool {
   are_ranked(@verdicts.map(verdict => verdict.box), defects.boxes)
-    and honors(@file, @verdicts, camera, defects)
+    and honors(@written.file, @verdicts, camera, defects)
     and are_blind_ones_marked(@verdicts, camera, defects)
     and if camera.has_no_overlap() { are_drops_forced(@verdicts, camera, defects) }
 }
@@ -100,8 +97,9 @@ pub fn make_plan(camera: Camera, defects: Defects, margin: Margin = 0) -> Plan {
   }
 
   claim if succeeds {
-    writer.masks_chosen(result.file, camera, decide(camera, defects).1, margin)
-      and writer.lists_cut_short(result.cut_short, camera, decide(camera, defects).1, margin)
+    writer.masks_chosen(result.written.file, camera, decide(camera, defects).1, margin)
+      and result.written.shortfalls
+        == writer.shortfalls_on(camera.amplifiers, decide(camera, defects).1, margin)
   }
 
   // Boxes are never the reason for a refusal.
@@ -111,8 +109,7 @@ pub fn make_plan(camera: Camera, defects: Defects, margin: Margin = 0) -> Plan {
 
   (verdicts, with_spared) = decide(camera, defects)
   proof writer.no_file_fits_if_crowded(camera, defects)
-  written = writer.make_file(camera, with_spared, margin)
-  Plan { file: written.file, cut_short: written.cut_short, verdicts }
+  Plan { written: writer.make_file(camera, with_spared, margin), verdicts }
 }
 
 // A margin changes no box's state, and never uncovers a pixel that's masked without it.
@@ -121,15 +118,15 @@ pub fn is_margin_harmless(camera: Camera, defects: Defects, margin: Margin) -> P
 
   (plain, wide) = (make_plan(camera, defects, 0), make_plan(camera, defects, margin))
   proof writer.margin_uncovers_nothing(
-    plain.file,
-    wide.file,
+    plain.written.file,
+    wide.written.file,
     camera,
     decide(camera, defects).1,
     margin,
   )
 
   spec uncovers_nothing = every x: Int, y: Int {
-    if masks(camera, plain.file, x, y) { masks(camera, wide.file, x, y) }
+    if masks(camera, plain.written.file, x, y) { masks(camera, wide.written.file, x, y) }
   }
 
   proof_only(wide.verdicts == plain.verdicts and uncovers_nothing)
@@ -142,11 +139,19 @@ pub fn is_sparing_free(camera: Camera, defects: Defects, index: Size) -> ProofOn
   claim if succeeds { result }
 
   (alone, plan) = (make_plan(camera, Defects { bad: defects.bad }), make_plan(camera, defects))
-  proof writer.sparing_is_free(alone.file, plan.file, camera, decide(camera, defects).1, index)
+  prove decide(camera, Defects { bad: defects.bad }).1 == Defects { bad: defects.bad }
+  prove decide(camera, defects).1.bad == defects.bad
+  proof writer.sparing_is_free(
+    alone.written.file,
+    plan.written.file,
+    camera,
+    decide(camera, defects).1,
+    index,
+  )
 
   amplifier = camera.amplifiers[index]
   spec was_spared = every x: Int, y: Int {
-    if table_masks(alone.file, index, amplifier, x, y)
+    if table_masks(alone.written.file, index, amplifier, x, y)
         and is_to_be_spared(plan.verdicts, defects, x, y) {
       covers(defects.bad, x, y)
     }
@@ -154,8 +159,8 @@ pub fn is_sparing_free(camera: Camera, defects: Defects, index: Size) -> ProofOn
 
   proof_only(
     if was_spared {
-      writer.count_lost(plan.file, index, amplifier, defects.bad)
-        <= writer.count_lost(alone.file, index, amplifier, defects.bad)
+      writer.count_lost(plan.written.file, index, amplifier, defects.bad)
+        <= writer.count_lost(alone.written.file, index, amplifier, defects.bad)
     }
   )
 }

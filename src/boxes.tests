@@ -60,7 +60,7 @@ test "the model's boxes are spared, and the file is as if they were protected" (
   expect plan.verdicts.map(verdict => (verdict.box, verdict.state.is_spared)) == expected
 
   spared = expected.filter(((_, is_spared)) => is_spared).map(((box, _)) => box.area)
-  expect plan.file
+  expect plan.written.file
     == writer.make_file(camera, Defects {
       bad: defects.bad,
       protected: spared + defects.protected,
@@ -114,7 +114,8 @@ test "a margin grows the same rectangles in the same order, and spares what they
   in_boxes =
     plain.verdicts.filter(verdict => verdict.state.is_spared).map(verdict => verdict.box.area)
   spared = pixels(defects.protected + in_boxes).difference(pixels(defects.bad))
-  (plain_mask, wide_mask) = (Mask.load(camera, plain.file), Mask.load(camera, wide.file))
+  (plain_mask, wide_mask) =
+    (Mask.load(camera, plain.written.file), Mask.load(camera, wide.written.file))
   expect masked_pixels(wide_mask).has_all(masked_pixels(plain_mask))
   expect not masked_pixels(wide_mask).has_any(spared)
 

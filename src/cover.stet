@@ -4,14 +4,11 @@ part proofs/cover
 import ./areas { count_covered }
 import ./counting { count_pixels, count_sacrificed }
 import ./defects { Defects }
-import ./geometry { Rect, covers, is_within_bounds }
-import ./margins { Margin }
+import ./geometry { Rect, covers, covers_all, is_within_bounds }
+import ./margins { Grown, Margin, rects_of }
 import ./merge
 import ./refine
 import ./zones
-
-// One amplifier's rectangles, and those among them whose margin an obstacle cut short.
-pub data Cover { rects: List<Rect>, cut_short: List<Rect> }
 
 // The rules that one amplifier's rectangles have to keep.
 pub spec fn keeps_rules(rects: [Rect], area: Rect, defects: Defects, limit: Int) -> Bool {
@@ -28,21 +25,6 @@ pub spec fn is_right_at(is_masked: Bool, area: Rect, defects: Defects, x: Int, y
 
 pub spec fn is_hopeless(area: Rect, defects: Defects, limit: Int) -> Bool {
   every rects: List<Rect> { not keeps_rules(rects, area, defects, limit) }
-}
-
-// `listed` has just the grown rectangles that fall short of their whole margin, in their order.
-spec fn are_cut_short(
-  listed: [Rect],
-  plain: [Rect],
-  grown: [Rect],
-  margin: Int,
-  area: Rect,
-) -> Bool {
-  grown.size == plain.size
-    and listed
-      == range_list(0, grown.size)
-        .filter(index => margins.falls_short(grown[index], plain[index], margin, area))
-        .map(index => grown[index])
 }
 
 spec fn is_arranged(rects: [Rect], area: Rect, bad: [Rect], obstacles: [Rect], limit: Int) -> Bool {
@@ -81,10 +63,10 @@ pub fn can_fit(area: Rect, defects: Defects, limit: Size) -> Bool {
 
 // Returns at most `limit` rectangles within `area` that mask its bad pixels and none of its
 // protected good ones, or none if that can't be done. They're chosen and sorted without regard to
-// the margin, and then each grows by as much of it as those rules allow.
-pub fn choose(area: Rect, defects: Defects, limit: Size, margin: Margin = 0) -> Cover? {
+// the margin. Then each grows by as much of it as those rules allow, and says if that cut it short.
+pub fn choose(area: Rect, defects: Defects, limit: Size, margin: Margin = 0) -> List<Grown>? {
   require limit <= merge.half_batch
-  claim if result is some(cover) { keeps_rules(cover.rects, area, defects, limit) }
+  claim if result is some(chosen) { keeps_rules(rects_of(chosen), area, defects, limit) }
   claim if result is none { is_hopeless(area, defects, limit) }
 
   (bad, obstacles) = bad_and_obstacles(area, defects)
@@ -94,9 +76,8 @@ pub fn choose(area: Rect, defects: Defects, limit: Size, margin: Margin = 0) -> 
     if keeps_rules(rects, area, defects, limit) { zones.is_solution(rects, bad, obstacles, limit) }
   }
 
-  chosen = try arrange_with_and_without_obstacles(area, bad, obstacles, limit)
-  rects = chosen.map(rect => margins.grow(rect, margin, area, obstacles))
-  Cover { rects, cut_short: find_cut_short(chosen, rects, margin, area) }
+  plain = try arrange_with_and_without_obstacles(area, bad, obstacles, limit)
+  plain.map(rect => margins.grow(rect, margin, area, obstacles))
 }
 
 // An obstacle can steer merging away from rectangles that would never have touched it. So this also
@@ -138,34 +119,32 @@ fn arrange(area: Rect, bad: [Rect], obstacles: [Rect], limit: Size) -> List<Rect
   refine.improve(merged, bad, limit, rect => is_allowed(rect, area, obstacles)).sorted()
 }
 
-// Returns those of the grown rectangles that are smaller than the area's edges alone would leave
-// them.
-fn find_cut_short(plain: [Rect], grown: [Rect], margin: Margin, area: Rect) -> List<Rect> {
-  require plain.size == grown.size and every rect in plain { area.contains(rect) }
-  claim are_cut_short(result, plain, grown, margin, area)
-
-  var cut_short = List<Rect>()
-  for index, rect in grown {
-    invariant cut_short
-      == range_list(0, index)
-        .filter(done => margins.falls_short(grown[done], plain[done], margin, area))
-        .map(done => grown[done])
-
-    if not rect.contains(margins.grow_fully(plain[index], margin, area)) { cut_short.push(rect) }
-  }
-
-  cut_short
-}
-
 // A margin gives the same rectangles in the same order, each grown as far as it may be.
 pub proof fn margin_only_grows(area: Rect, defects: Defects, limit: Size, margin: Margin) {
   require limit <= merge.half_batch
   claim if choose(area, defects, limit, 0) is some(plain)
       and choose(area, defects, limit, margin) is some(wide) {
-    wide.rects.size == plain.rects.size and every index, rect in plain.rects {
-      margins.is_grown(wide.rects[index], rect, margin, area, bad_and_obstacles(area, defects).1)
+    wide.size == plain.size and every index, start in plain {
+      margins.is_grown(
+        wide[index].rect,
+        start.rect,
+        margin,
+        area,
+        bad_and_obstacles(area, defects).1,
+      )
     }
   }
+}
+
+// So whatever the rectangles cover without a margin, they cover with one.
+pub proof fn margin_uncovers_nothing(area: Rect, defects: Defects, limit: Size, margin: Margin) {
+  require limit <= merge.half_batch
+  claim if choose(area, defects, limit, 0) is some(plain)
+      and choose(area, defects, limit, margin) is some(wide) {
+    covers_all(rects_of(wide), rects_of(plain))
+  }
+
+  margin_only_grows(area, defects, limit, margin)
 }
 
 // The rectangles that are said to be cut short are just those that were.
@@ -173,7 +152,9 @@ pub proof fn cut_short_is_exact(area: Rect, defects: Defects, limit: Size, margi
   require limit <= merge.half_batch
   claim if choose(area, defects, limit, 0) is some(plain)
       and choose(area, defects, limit, margin) is some(wide) {
-    are_cut_short(wide.cut_short, plain.rects, wide.rects, margin, area)
+    wide.size == plain.size and every index, grown in wide {
+      grown.is_cut_short == margins.falls_short(grown.rect, plain[index].rect, margin, area)
+    }
   }
 }
 

@@ -2,6 +2,10 @@ import random
 import ./samples { Corners, Outline, pixel, pixels, rect, scatter, small_sensor }
 import ./slow_model
 
+fn chosen_rects(area: Rect, defects: Defects, limit: Size) -> List<Rect>? {
+  rects_of(try choose(area, defects, limit))
+}
+
 test "a cover keeps the rules, whatever the list's order" (
   seed: u64,
   area: Corners,
@@ -15,7 +19,8 @@ test "a cover keeps the rules, whatever the list's order" (
   found = choose(area.rect(), defects, 4)
   expect choose(area.rect(), Defects { ..defects, bad: defects.bad.reversed() }, 4) == found
   expect (found is not none) == slow_model.can_fit(area.rect(), defects, 4)
-  if found?.rects is some(rects) {
+  if found is some(chosen) {
+    rects = rects_of(chosen)
     masked = pixels(rects)
     expect rects.size <= 4 and pixels([area.rect()]).has_all(masked)
     expect masked.has_all(bad) and not masked.has_any(forbidden)
@@ -29,16 +34,16 @@ test "a dead end of cheap joins isn't a refusal" {
     protected: [pixel(1, 1), pixel(3, 0)],
   }
 
-  expect choose(small_sensor, defects, 2)?.rects.sorted() == [rect(0, 2, 0, 0), rect(2, 4, 1, 1)]
+  expect chosen_rects(small_sensor, defects, 2)?.sorted() == [rect(0, 2, 0, 0), rect(2, 4, 1, 1)]
 }
 
 // Returns the choices without and with a protected pixel that the first of them spares.
 fn both_choices(bad: [Rect], protected: Rect) -> (List<Rect>, List<Rect>) {
   area = rect(0, 39, 0, 39)
-  alone = choose(area, Defects { bad }, 8) else panic("nothing is protected")
-  around = choose(area, Defects { bad, protected: [protected] }, 8) else panic("it's spared")
-  expect not protected.overlaps_any(alone.rects)
-  (alone.rects, around.rects)
+  alone = chosen_rects(area, Defects { bad }, 8) else panic("nothing is protected")
+  around = chosen_rects(area, Defects { bad, protected: [protected] }, 8) else panic("it's spared")
+  expect not protected.overlaps_any(alone)
+  (alone, around)
 }
 
 test "rectangles that were chosen around a protected pixel stay if they lose fewer" {
@@ -59,7 +64,7 @@ test "rectangles that were chosen around a protected pixel stay if it's a tie" {
 test "bad pixels in a protected area are masked exactly, while the slots last" {
   diagonal = List.filled_by(9, i => pixel(i, i))
   defects = Defects { bad: diagonal, protected: [small_sensor] }
-  expect choose(small_sensor, defects, 9)?.rects == diagonal
+  expect chosen_rects(small_sensor, defects, 9) == diagonal
   expect choose(small_sensor, defects, 8) is none
 }
 
@@ -70,7 +75,7 @@ test "eight ragged columns cost nothing, as with the old writer" (seed: u64) {
     for y in bottom..=bottom + rng.below(20) { bad.push(pixel(x, y)) }
   }
 
-  expect choose(rect(0, 7, 0, 39), Defects { bad }, 8)?.rects is some(rects)
+  expect chosen_rects(rect(0, 7, 0, 39), Defects { bad }, 8) is some(rects)
     and pixels(rects) == pixels(bad)
 }
 

@@ -22,7 +22,7 @@ claim before io.save(path, saved) {
     command is :write(camera_file, defects_file, output)
       and path == output.out.path()
       and any boxes.make_plan(camera, defects, margin) returned plan {
-        saved == plan.file
+        saved == plan.written.file
           and were_read(camera, defects, camera_file, defects_file)
           and margin == value_of_digits(output.margin, 10)
           and writer.is_fit(saved, camera, defects)
@@ -138,7 +138,7 @@ fn plan_or_refuse(camera: Camera, defects: Defects, margin: MarginDigits) -> Pla
 fn check_or_panic(camera: Camera, defects: Defects, plan: Plan) -> Reading {
   proved require boxes.are_in_order(plan.verdicts, defects)
 
-  audit.verify(camera, defects, plan.file, plan.verdicts) catch fault {
+  audit.verify(camera, defects, plan.written.file, plan.verdicts) catch fault {
     panic("the new writer's file is wrong: {fault}")
   }
 }
@@ -192,11 +192,11 @@ fn write(
     any boxes.make_plan(camera, defects, _) returned plan {
       were_read(camera, defects, camera_file, defects_file)
         and plan.is_right(camera, defects)
-        and (any io.save(_, saved, _) returned _ { saved == plan.file })
+        and (any io.save(_, saved, _) returned _ { saved == plan.written.file })
         and any audit.verify(same_camera, same_defects, file, verdicts) returned reading {
           same_camera == camera
             and same_defects == defects
-            and file == plan.file
+            and file == plan.written.file
             and verdicts == plan.verdicts
             and text == report.written(reading, verdicts)
         }
@@ -207,9 +207,9 @@ fn write(
 
   // The warnings are about the file that was saved too, and a report that fails doesn't lose them.
   claim before warn(warnings) {
-    any boxes.make_plan(camera, _, _) returned plan {
-      (any io.save(_, saved, _) returned _ { saved == plan.file })
-        and warnings == report.margin_warnings(camera, plan.cut_short)
+    any boxes.make_plan(_, _, _) returned plan {
+      (any io.save(_, saved, _) returned _ { saved == plan.written.file })
+        and warnings == report.margin_warnings(plan.written.shortfalls)
     }
   }
 
@@ -222,8 +222,8 @@ fn write(
   plan = plan_or_refuse(camera, defects, margin)
   refuse_too_few_boxes(plan.verdicts, need)
   reading = check_or_panic(camera, defects, plan)
-  io.save(out.path(), plan.file) catch e { fail Failure.write_failed("{e.unquoted()}") }
-  warn(report.margin_warnings(camera, plan.cut_short))
+  io.save(out.path(), plan.written.file) catch e { fail Failure.write_failed("{e.unquoted()}") }
+  warn(report.margin_warnings(plan.written.shortfalls))
   print(report.written(reading, plan.verdicts))
 }
 

@@ -5,6 +5,12 @@ import ./geometry { Rect }
 
 pub type Margin = Int where 0 <= it <= 65_535
 
+// A rectangle with its margin, and whether an obstacle left that smaller than the edges alone
+// would.
+pub data Grown { rect: Rect, is_cut_short: Bool }
+
+pub fn rects_of(grown: [Grown]) -> List<Rect> { grown.map(each => each.rect) }
+
 // The rectangle has grown by at most the margin, onto no obstacle, and no side stopped needlessly.
 pub spec fn is_grown(grown: Rect, rect: Rect, margin: Int, area: Rect, obstacles: [Rect]) -> Bool {
   is_within_margin(grown, rect, margin, area)
@@ -58,7 +64,7 @@ fn stop_short(grown: Rect, obstacle: Rect, rect: Rect) -> Rect {
 }
 
 // Moves each side out by `margin`, or until it meets the edge of `area`.
-pub fn grow_fully(rect: Rect, margin: Margin, area: Rect) -> Rect {
+fn grow_fully(rect: Rect, margin: Margin, area: Rect) -> Rect {
   require area.contains(rect)
 
   Rect {
@@ -70,11 +76,13 @@ pub fn grow_fully(rect: Rect, margin: Margin, area: Rect) -> Rect {
 }
 
 // Moves each side out by `margin`, or until it meets the edge of `area` or an obstacle.
-pub fn grow(rect: Rect, margin: Margin, area: Rect, obstacles: [Rect]) -> Rect {
+pub fn grow(rect: Rect, margin: Margin, area: Rect, obstacles: [Rect]) -> Grown {
   require area.contains(rect) and not rect.overlaps_any(obstacles)
-  claim is_grown(result, rect, margin, area, obstacles)
+  claim is_grown(result.rect, rect, margin, area, obstacles)
+  claim result.is_cut_short == falls_short(result.rect, rect, margin, area)
 
-  var grown = grow_fully(rect, margin, area)
+  full = grow_fully(rect, margin, area)
+  var grown = full
 
   // The nearest go first, since a side that one of them stops may never get to the others.
   in_the_way = obstacles
@@ -92,5 +100,5 @@ pub fn grow(rect: Rect, margin: Margin, area: Rect, obstacles: [Rect]) -> Rect {
     if grown.overlaps(obstacle) { grown = stop_short(grown, obstacle, rect) }
   }
 
-  grown
+  Grown { rect: grown, is_cut_short: grown != full }
 }

@@ -5,23 +5,23 @@ import ./slow_model
 const whole_sensor = rect(0, 65_535, 0, 65_535)
 
 test "a rectangle grows on all four sides, as far as its amplifier's edges" {
-  expect grow(pixel(10, 5), 0, rect(0, 49, 0, 9), []) == pixel(10, 5)
-  expect grow(pixel(10, 5), 1, rect(0, 49, 0, 9), []) == rect(9, 11, 4, 6)
-  expect grow(pixel(51, 8), 2, rect(50, 99, 0, 9), []) == rect(50, 53, 6, 9)
-  expect grow(pixel(65_535, 0), 65_535, whole_sensor, []) == whole_sensor
+  expect grow(pixel(10, 5), 0, rect(0, 49, 0, 9), []).rect == pixel(10, 5)
+  expect grow(pixel(10, 5), 1, rect(0, 49, 0, 9), []).rect == rect(9, 11, 4, 6)
+  expect grow(pixel(51, 8), 2, rect(50, 99, 0, 9), []).rect == rect(50, 53, 6, 9)
+  expect grow(pixel(65_535, 0), 65_535, whole_sensor, []).rect == whole_sensor
 }
 
 test "an obstacle stops just the side that meets it" {
-  expect grow(pixel(5, 5), 3, small_sensor, [pixel(4, 5)]) == rect(5, 8, 2, 8)
-  expect grow(pixel(5, 5), 3, small_sensor, [pixel(8, 6)]) == rect(2, 7, 2, 8)
-  expect grow(pixel(5, 5), 3, small_sensor, [pixel(6, 3)]) == rect(2, 8, 4, 8)
-  expect grow(pixel(5, 5), 3, small_sensor, [rect(0, 11, 7, 11)]) == rect(2, 8, 2, 6)
-  expect grow(pixel(5, 5), 3, small_sensor, [pixel(9, 5)]) == rect(2, 8, 2, 8)
+  expect grow(pixel(5, 5), 3, small_sensor, [pixel(4, 5)]).rect == rect(5, 8, 2, 8)
+  expect grow(pixel(5, 5), 3, small_sensor, [pixel(8, 6)]).rect == rect(2, 7, 2, 8)
+  expect grow(pixel(5, 5), 3, small_sensor, [pixel(6, 3)]).rect == rect(2, 8, 4, 8)
+  expect grow(pixel(5, 5), 3, small_sensor, [rect(0, 11, 7, 11)]).rect == rect(2, 8, 2, 6)
+  expect grow(pixel(5, 5), 3, small_sensor, [pixel(9, 5)]).rect == rect(2, 8, 2, 8)
 }
 
 test "an obstacle straight off a corner stops the top or the bottom, if nothing else does" {
-  expect grow(pixel(5, 5), 3, small_sensor, [pixel(7, 7)]) == rect(2, 8, 2, 6)
-  expect grow(pixel(5, 5), 3, small_sensor, [pixel(7, 7), pixel(7, 5)]) == rect(2, 6, 2, 8)
+  expect grow(pixel(5, 5), 3, small_sensor, [pixel(7, 7)]).rect == rect(2, 8, 2, 6)
+  expect grow(pixel(5, 5), 3, small_sensor, [pixel(7, 7), pixel(7, 5)]).rect == rect(2, 6, 2, 8)
 }
 
 test "a rectangle grows as it would a pixel at a time" (seed: u64, margin: Small) {
@@ -36,6 +36,7 @@ test "a rectangle grows as it would a pixel at a time" (seed: u64, margin: Small
     })
     .filter(obstacle => not obstacle.overlaps(start))
 
-  expect grow(start, margin, area, obstacles)
-    == slow_model.grown(start, margin, pixels([area]).difference(pixels(obstacles)))
+  expected = slow_model.grown(start, margin, pixels([area]).difference(pixels(obstacles)))
+  is_cut_short = expected != slow_model.grown(start, margin, pixels([area]))
+  expect grow(start, margin, area, obstacles) == Grown { rect: expected, is_cut_short }
 }

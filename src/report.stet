@@ -2,8 +2,8 @@
 import unicode
 import ./audit { BoxCount, Finding, Reading }
 import ./boxes { Verdict }
-import ./camera { Camera }
 import ./geometry { Rect }
+import ./writer { Shortfall }
 
 // Writes a span as the defect list does.
 fn span(low: Int, high: Int) -> Text {
@@ -102,15 +102,8 @@ pub fn written(reading: Reading, verdicts: [Verdict]) -> Text {
 }
 
 // Names each rectangle whose margin was cut short, as the table of rectangles does.
-pub fn margin_warnings(camera: Camera, cut_short: [List<Rect>]) -> List<Text> {
-  var warnings = List<Text>()
-  for index, amplifier in camera.amplifiers {
-    for rect in cut_short[index] {
-      warnings.push("margin cut short: {amplifier.name} {spans(rect).join(" ")}")
-    }
-  }
-
-  warnings
+pub fn margin_warnings(shortfalls: [Shortfall]) -> List<Text> {
+  shortfalls.map(each => "margin cut short: {each.amplifier} {spans(each.rect).join(" ")}")
 }
 
 fn comparison_row(name: Str, writer: Str, findings: [Finding]) -> List<Text> {

@@ -4,6 +4,7 @@ import random
 import ./cover
 import ./defects { Defects }
 import ./geometry { Rect }
+import ./margins { rects_of }
 import ./samples { rect, scatter }
 import ./slow_model { fewest_masked, masked_count }
 
@@ -11,7 +12,7 @@ const amplifier = Rect { left: 0, right: 511, bottom: 0, top: 1023 }
 
 fn sacrificed(bad: [Rect], protected: [Rect] = []) -> Int {
   chosen = cover.choose(amplifier, Defects { bad, protected }, 8) else panic("these lists all fit")
-  masked_count(chosen.rects) - masked_count(bad)
+  masked_count(rects_of(chosen)) - masked_count(bad)
 }
 
 test "short lists lose at most 1% more in all than the best files would" {
@@ -52,7 +53,7 @@ test "areas that were already spared never raise the loss" (seed: u64) {
   alone = cover.choose(amplifier, Defects { bad }, 8) else panic("nothing is protected")
   spared = scatter(edit rng, 20, rect(0, 480, 0, 992))
     .map(corner => Rect { ..corner, right: corner.left + 31, top: corner.bottom + 31 })
-    .filter(area => not area.overlaps_any(alone.rects))
+    .filter(area => not area.overlaps_any(rects_of(alone)))
   expect sacrificed(bad, spared) <= sacrificed(bad)
 }
 

@@ -8,13 +8,16 @@ import ./defect_file { Table, slots_per_amplifier }
 import ./defects { Defects }
 import ./file_format { Edges, is_loadable, masks, slot_edges, table_masks, table_start, used_slots }
 import ./geometry { Rect, covers }
-import ./margins { Margin }
+import ./margins { Grown, Margin, rects_of }
 
 // The amplifiers that have too few slots to mask their bad pixels and spare their protected ones.
 pub data TooFewSlots { amplifiers: List<Text> }
 
-// A file, and for each amplifier the rectangles in it whose margin was cut short.
-pub data Written { file: List<u8>, cut_short: List<List<Rect>> }
+// A rectangle whose margin was cut short, in sensor coordinates, and the name of its amplifier.
+pub data Shortfall { amplifier: Text, rect: Rect }
+
+// A file, and the shortfalls among its rectangles, in their order.
+pub data Written { file: List<u8>, shortfalls: List<Shortfall> }
 
 // The rules of SPEC.md, as the guider meets them in a file's bytes.
 pub spec fn is_fit(file: [u8], camera: Camera, defects: Defects) -> Bool {
@@ -55,22 +58,22 @@ pub spec fn masks_chosen(file: [u8], camera: Camera, defects: Defects, margin: M
   every index, amplifier in camera.amplifiers {
     cover.choose(amplifier.area, defects, slots_per_amplifier, margin) is some(chosen)
       and every x: Int, y: Int {
-        table_masks(file, index, amplifier, x, y) == covers(chosen.rects, x, y)
+        table_masks(file, index, amplifier, x, y) == covers(rects_of(chosen), x, y)
       }
   }
 }
 
-// These are the rectangles that `cover.choose` says were cut short on each amplifier.
-pub spec fn lists_cut_short(
-  cut_short: [List<Rect>],
-  camera: Camera,
+// The rectangles that `cover.choose` says were cut short on these amplifiers, in their order.
+pub spec fn shortfalls_on(
+  amplifiers: [Amplifier],
   defects: Defects,
   margin: Margin,
-) -> Bool {
-  cut_short.size == camera.amplifiers.size and every index, amplifier in camera.amplifiers {
-    cover.choose(amplifier.area, defects, slots_per_amplifier, margin) is some(chosen)
-      and cut_short[index] == chosen.cut_short
-  }
+) -> [Shortfall] {
+  amplifiers.flat_map(amplifier => {
+    (cover.choose(amplifier.area, defects, slots_per_amplifier, margin) else [])
+      .filter(grown => grown.is_cut_short)
+      .map(grown => Shortfall { amplifier: amplifier.name, rect: grown.rect })
+  })
 }
 
 // The number of good pixels that the file masks on the amplifier at this position.
@@ -85,31 +88,37 @@ pub fn make_file(camera: Camera, defects: Defects, margin: Margin = 0) -> Writte
   claim never panics except ["deep recursion"]
   claim if succeeds { is_fit(result.file, camera, defects) }
   claim if succeeds { masks_chosen(result.file, camera, defects, margin) }
-  claim if succeeds { lists_cut_short(result.cut_short, camera, defects, margin) }
+  claim if succeeds {
+    result.shortfalls == shortfalls_on(camera.amplifiers, defects, margin)
+  }
+
   claim if fails { is_crowded(camera, defects) }
   claim if fails and camera.has_no_overlap() {
     every file: List<u8> { not is_fit(file, camera, defects) }
   }
 
-  var tables = List<Table>(), cut_short = List<List<Rect>>(), crowded = List<Text>()
+  var tables = List<Table>(), shortfalls = List<Shortfall>(), crowded = List<Text>()
   for index, amplifier in camera.amplifiers {
     invariant if crowded.is_empty() {
-      tables.size == index and cut_short.size == index and every done, rects in tables {
+      tables.size == index and every done, rects in tables {
         cover.keeps_rules(rects, camera.amplifiers[done].area, defects, slots_per_amplifier)
           and cover.choose(camera.amplifiers[done].area, defects, slots_per_amplifier, margin)
             is some(chosen)
-          and chosen.rects == rects
-          and chosen.cut_short == cut_short[done]
+          and rects_of(chosen) == rects
       }
     }
+
+    invariant shortfalls == shortfalls_on(camera.amplifiers[..index], defects, margin)
 
     // An amplifier is named only if no rectangles would do for it.
     invariant if not crowded.is_empty() { is_crowded(camera, defects) }
 
     match cover.choose(amplifier.area, defects, slots_per_amplifier, margin) {
       some(chosen) => {
-        tables.push(chosen.rects)
-        cut_short.push(chosen.cut_short)
+        tables.push(rects_of(chosen))
+        shortfalls += chosen
+          .filter(grown => grown.is_cut_short)
+          .map(grown => Shortfall { amplifier: amplifier.name, rect: grown.rect })
       }
       none => crowded.push(amplifier.name)
     }
@@ -117,5 +126,5 @@ pub fn make_file(camera: Camera, defects: Defects, margin: Margin = 0) -> Writte
 
   proof no_file_fits_if_crowded(camera, defects)
   if not crowded.is_empty() { fail TooFewSlots { amplifiers: crowded } }
-  Written { file: defect_file.encode(camera, tables), cut_short }
+  Written { file: defect_file.encode(camera, tables), shortfalls }
 }

@@ -6,24 +6,25 @@ pub proof fn sparing_is_free(area: Rect, defects: Defects, limit: Size) {
   require limit <= merge.half_batch
   claim if choose(area, Defects { bad: defects.bad }, limit, 0) is some(alone)
       and choose(area, defects, limit, 0) is some(chosen)
-      and keeps_rules(alone.rects, area, defects, limit) {
-    count_sacrificed(area, chosen.rects, defects) <= count_sacrificed(area, alone.rects, defects)
+      and keeps_rules(rects_of(alone), area, defects, limit) {
+    count_sacrificed(area, rects_of(chosen), defects)
+      <= count_sacrificed(area, rects_of(alone), defects)
   }
 
   if choose(area, Defects { bad: defects.bad }, limit, 0) is some(alone)
       and choose(area, defects, limit, 0) is some(chosen)
-      and keeps_rules(alone.rects, area, defects, limit) {
+      and keeps_rules(rects_of(alone), area, defects, limit) {
     (bad, obstacles) = bad_and_obstacles(area, defects)
     prove bad_and_obstacles(area, Defects { bad: defects.bad }).0 == bad
     prove bad_and_obstacles(area, Defects { bad: defects.bad }).1.is_empty()
-    prove arrange(area, bad, [], limit) == alone.rects
-    prove arrange_with_and_without_obstacles(area, bad, obstacles, limit) == chosen.rects
-    prove alone.rects.all(rect => is_allowed(rect, area, obstacles))
-    prove count_covered(area, chosen.rects) <= count_covered(area, alone.rects)
+    prove arrange(area, bad, [], limit) == rects_of(alone)
+    prove arrange_with_and_without_obstacles(area, bad, obstacles, limit) == rects_of(chosen)
+    prove rects_of(alone).all(rect => is_allowed(rect, area, obstacles))
+    prove count_covered(area, rects_of(chosen)) <= count_covered(area, rects_of(alone))
 
     // Both mask the same bad pixels, so the one that masks fewer pixels sacrifices fewer.
-    masked_pixels_add_up(area, alone.rects, defects, limit)
-    masked_pixels_add_up(area, chosen.rects, defects, limit)
+    masked_pixels_add_up(area, rects_of(alone), defects, limit)
+    masked_pixels_add_up(area, rects_of(chosen), defects, limit)
   }
 }
 

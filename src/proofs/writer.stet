@@ -93,8 +93,8 @@ pub proof fn sparing_is_free(
   if cover.choose(amplifier.area, Defects { bad: defects.bad }, slots_per_amplifier, 0)
         is some(plain)
       and cover.choose(amplifier.area, defects, slots_per_amplifier, 0) is some(chosen) {
-    same_loss(alone, index, amplifier, plain.rects, defects)
-    same_loss(file, index, amplifier, chosen.rects, defects)
+    same_loss(alone, index, amplifier, rects_of(plain), defects)
+    same_loss(file, index, amplifier, rects_of(chosen), defects)
   }
 }
 
@@ -130,6 +130,6 @@ pub proof fn margin_uncovers_nothing(
       if table_masks(plain, index, amplifier, x, y) { table_masks(wide, index, amplifier, x, y) }
     }
   } by {
-    cover.margin_only_grows(amplifier.area, defects, slots_per_amplifier, margin)
+    cover.margin_uncovers_nothing(amplifier.area, defects, slots_per_amplifier, margin)
   }
 }
