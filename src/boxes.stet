@@ -1,14 +1,13 @@
-// Decides which guide boxes to keep, and has the writer spare them.
+// Decides which guide boxes are kept, blind or dropped.
 import ./areas
 import ./camera { Camera }
 import ./counting { count_on, count_pixels }
 import ./cover
 import ./defect_file { slots_per_amplifier }
 import ./defects { Defects, GuideBox }
-import ./file_format { masks, table_masks }
+import ./file_format { masks }
 import ./geometry { Rect, covers }
-import ./margins { Margin }
-import ./writer { Written, is_crowded, is_fit }
+import ./writer { is_crowded, is_fit }
 
 // The file spares a box unless it's dropped. A spared box is blind if it has too few good pixels to
 // guide on, and otherwise it's kept.
@@ -19,9 +18,6 @@ pub table State | is_spared: Bool {
 }
 
 pub data Verdict { box: GuideBox, state: State }
-
-// What was written, and what became of each box, with the most wanted first.
-pub data Plan { written: Written, verdicts: List<Verdict> }
 
 // The file masks no good pixel in the box.
 spec fn spares(file: [u8], box: GuideBox, camera: Camera, bad: [Rect]) -> Bool {
@@ -37,14 +33,14 @@ pub spec fn is_mostly_good(box: GuideBox, camera: Camera, bad: [Rect]) -> Bool {
 }
 
 // The file keeps the rules of SPEC.md, and spares each of these boxes that's kept or blind.
-spec fn honors(file: [u8], verdicts: [Verdict], camera: Camera, defects: Defects) -> Bool {
+pub spec fn honors(file: [u8], verdicts: [Verdict], camera: Camera, defects: Defects) -> Bool {
   is_fit(file, camera, defects) and every verdict in verdicts {
     if verdict.state.is_spared { spares(file, verdict.box, camera, defects.bad) }
   }
 }
 
 // No file could spare a dropped box along with the protected areas and the boxes spared before it.
-spec fn are_drops_forced(verdicts: [Verdict], camera: Camera, defects: Defects) -> Bool {
+pub spec fn are_drops_forced(verdicts: [Verdict], camera: Camera, defects: Defects) -> Bool {
   every index, verdict in verdicts {
     verdict.state.is_spared or every file: List<u8> {
       not (honors(file, verdicts[..index], camera, defects)
@@ -54,7 +50,7 @@ spec fn are_drops_forced(verdicts: [Verdict], camera: Camera, defects: Defects) 
 }
 
 // A box that isn't dropped is shown as kept just if it's mostly good, and otherwise as blind.
-spec fn are_blind_ones_marked(verdicts: [Verdict], camera: Camera, defects: Defects) -> Bool {
+pub spec fn are_blind_ones_marked(verdicts: [Verdict], camera: Camera, defects: Defects) -> Bool {
   every verdict in verdicts {
     verdict.state is :dropped
       or (verdict.state is :kept) == is_mostly_good(verdict.box, camera, defects.bad)
@@ -62,19 +58,12 @@ spec fn are_blind_ones_marked(verdicts: [Verdict], camera: Camera, defects: Defe
 }
 
 // Each of the listed boxes is here once, by rank and then by the bytes of its name.
-spec fn are_ranked(boxes: [GuideBox], listed: [GuideBox]) -> Bool {
+pub spec fn are_ranked(boxes: [GuideBox], listed: [GuideBox]) -> Bool {
   is_permutation(boxes, listed) and every index in 1..boxes.size {
     (earlier, later) = (boxes[index - 1], boxes[index])
     earlier.rank < later.rank
       or (earlier.rank == later.rank and earlier.name.bytes <= later.name.bytes)
   }
-}
-
-pub spec fn Plan.is_right(self, camera: Camera, defects: Defects) -> Bool {
-  are_ranked(@verdicts.map(verdict => verdict.box), defects.boxes)
-    and honors(@written.file, @verdicts, camera, defects)
-    and are_blind_ones_marked(@verdicts, camera, defects)
-    and if camera.has_no_overlap() { are_drops_forced(@verdicts, camera, defects) }
 }
 
 // The verdicts line up with any other list that's made from `ranked`.
@@ -88,91 +77,14 @@ pub fn ranked(boxes: [GuideBox]) -> List<GuideBox> {
   boxes.sorted_by(box => (box.rank, box.name[..]))
 }
 
-// Makes the file that the writer would if the spared boxes were protected areas. The margin has no
-// say in which those are.
-pub fn make_plan(camera: Camera, defects: Defects, margin: Margin = 0) -> Plan {
-  claim never panics except ["deep recursion"]
-  claim if succeeds {
-    result.is_right(camera, defects) and are_in_order(result.verdicts, defects)
-  }
-
-  claim if succeeds {
-    writer.masks_chosen(result.written.file, camera, decide(camera, defects).1, margin)
-      and result.written.shortfalls
-        == writer.shortfalls_on(camera.amplifiers, decide(camera, defects).1, margin)
-  }
-
-  // Boxes are never the reason for a refusal.
-  claim if fails and camera.has_no_overlap() {
-    every file: List<u8> { not is_fit(file, camera, defects) }
-  }
-
-  (verdicts, with_spared) = decide(camera, defects)
-  proof writer.no_file_fits_if_crowded(camera, defects)
-  Plan { written: writer.make_file(camera, with_spared, margin), verdicts }
-}
-
-// A margin changes no box's state, and never uncovers a pixel that's masked without it.
-pub fn is_margin_harmless(camera: Camera, defects: Defects, margin: Margin) -> ProofOnly<Bool> {
-  claim if succeeds { result }
-
-  (plain, wide) = (make_plan(camera, defects, 0), make_plan(camera, defects, margin))
-  proof writer.margin_uncovers_nothing(
-    plain.written.file,
-    wide.written.file,
-    camera,
-    decide(camera, defects).1,
-    margin,
-  )
-
-  spec uncovers_nothing = every x: Int, y: Int {
-    if masks(camera, plain.written.file, x, y) { masks(camera, wide.written.file, x, y) }
-  }
-
-  proof_only(wide.verdicts == plain.verdicts and uncovers_nothing)
-}
-
-// Without a margin, an amplifier never sacrifices more than it would from the `bad` lines alone, if
-// that file would spare all of its protected areas and its kept and blind boxes.
-pub fn is_sparing_free(camera: Camera, defects: Defects, index: Size) -> ProofOnly<Bool> {
-  require index < camera.amplifiers.size
-  claim if succeeds { result }
-
-  (alone, plan) = (make_plan(camera, Defects { bad: defects.bad }), make_plan(camera, defects))
-  prove decide(camera, Defects { bad: defects.bad }).1 == Defects { bad: defects.bad }
-  prove decide(camera, defects).1.bad == defects.bad
-  proof writer.sparing_is_free(
-    alone.written.file,
-    plan.written.file,
-    camera,
-    decide(camera, defects).1,
-    index,
-  )
-
-  amplifier = camera.amplifiers[index]
-  spec was_spared = every x: Int, y: Int {
-    if table_masks(alone.written.file, index, amplifier, x, y)
-        and is_to_be_spared(plan.verdicts, defects, x, y) {
-      covers(defects.bad, x, y)
-    }
-  }
-
-  proof_only(
-    if was_spared {
-      writer.count_lost(plan.written.file, index, amplifier, defects.bad)
-        <= writer.count_lost(alone.written.file, index, amplifier, defects.bad)
-    }
-  )
-}
-
 // The pixel is in a protected area, or in a box that's kept or blind.
-spec fn is_to_be_spared(verdicts: [Verdict], defects: Defects, x: Int, y: Int) -> Bool {
+pub spec fn is_to_be_spared(verdicts: [Verdict], defects: Defects, x: Int, y: Int) -> Bool {
   covers(defects.protected, x, y)
     or any verdict in verdicts { verdict.state.is_spared and verdict.box.area.has(x, y) }
 }
 
 // Returns each box's verdict, and the defects with the spared boxes among the protected areas.
-fn decide(camera: Camera, defects: Defects) -> (List<Verdict>, Defects) {
+pub fn decide(camera: Camera, defects: Defects) -> (List<Verdict>, Defects) {
   claim if camera.has_no_overlap() { are_drops_forced(result.0, camera, defects) }
   claim are_blind_ones_marked(result.0, camera, defects)
   claim if defects.boxes.is_empty() { result.1 == defects }

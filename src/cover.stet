@@ -119,45 +119,6 @@ fn arrange(area: Rect, bad: [Rect], obstacles: [Rect], limit: Size) -> List<Rect
   refine.improve(merged, bad, limit, rect => is_allowed(rect, area, obstacles)).sorted()
 }
 
-// A margin gives the same rectangles in the same order, each grown as far as it may be.
-pub proof fn margin_only_grows(area: Rect, defects: Defects, limit: Size, margin: Margin) {
-  require limit <= merge.half_batch
-  claim if choose(area, defects, limit, 0) is some(plain)
-      and choose(area, defects, limit, margin) is some(wide) {
-    wide.size == plain.size and every index, start in plain {
-      margins.is_grown(
-        wide[index].rect,
-        start.rect,
-        margin,
-        area,
-        bad_and_obstacles(area, defects).1,
-      )
-    }
-  }
-}
-
-// So whatever the rectangles cover without a margin, they cover with one.
-pub proof fn margin_uncovers_nothing(area: Rect, defects: Defects, limit: Size, margin: Margin) {
-  require limit <= merge.half_batch
-  claim if choose(area, defects, limit, 0) is some(plain)
-      and choose(area, defects, limit, margin) is some(wide) {
-    covers_all(rects_of(wide), rects_of(plain))
-  }
-
-  margin_only_grows(area, defects, limit, margin)
-}
-
-// The rectangles that are said to be cut short are just those that were.
-pub proof fn cut_short_is_exact(area: Rect, defects: Defects, limit: Size, margin: Margin) {
-  require limit <= merge.half_batch
-  claim if choose(area, defects, limit, 0) is some(plain)
-      and choose(area, defects, limit, margin) is some(wide) {
-    wide.size == plain.size and every index, grown in wide {
-      grown.is_cut_short == margins.falls_short(grown.rect, plain[index].rect, margin, area)
-    }
-  }
-}
-
 fn is_allowed(rect: Rect, area: Rect, obstacles: [Rect]) -> Bool {
   area.contains(rect) and not rect.overlaps_any(obstacles)
 }

@@ -4,12 +4,13 @@ import cli
 import io
 import system
 import ./audit { Reading }
-import ./boxes { Plan, State, Verdict }
+import ./boxes { State, Verdict }
 import ./camera { Camera, are_described_by }
 import ./defect_file { slots_per_amplifier }
 import ./defects { Defects }
 import ./legacy { Legacy }
 import ./margins { Margin }
+import ./planner { Plan }
 import ./report
 import ./syntax { InvalidLine }
 import ./writer
@@ -21,7 +22,7 @@ claim before io.save(path, saved) {
   any cli.read<Command>(_, _, _, _, _) returned command {
     command is :write(camera_file, defects_file, output)
       and path == output.out.path()
-      and any boxes.make_plan(camera, defects, margin) returned plan {
+      and any planner.make_plan(camera, defects, margin) returned plan {
         saved == plan.written.file
           and were_read(camera, defects, camera_file, defects_file)
           and margin == value_of_digits(output.margin, 10)
@@ -104,7 +105,7 @@ spec fn is_hopeless(command: Command) -> Bool {
     :write(camera, defects, _) | :compare(camera, defects, _) => (camera, defects)
   }
 
-  any boxes.make_plan(camera, defects, _) failed {
+  any planner.make_plan(camera, defects, _) failed {
     were_read(camera, defects, camera_file, defects_file)
       and every file: List<u8> { not writer.is_fit(file, camera, defects) }
   }
@@ -127,7 +128,7 @@ fn read_inputs(camera_file: cli.File, defects_file: cli.File) -> (Camera, Defect
 
 fn plan_or_refuse(camera: Camera, defects: Defects, margin: MarginDigits) -> Plan {
   pixels = margin.parse_digits(10) else panic("a margin is digits")
-  boxes.make_plan(camera, defects, pixels) catch e {
+  planner.make_plan(camera, defects, pixels) catch e {
     names = e.amplifiers.join(", ")
     fail Failure.too_few_slots(
       "{slots_per_amplifier} rectangles can't mask every bad pixel and spare the protected areas in: {names}"
@@ -189,7 +190,7 @@ fn write(
 ) {
   // The report is about the file that was saved.
   claim before print(text) {
-    any boxes.make_plan(camera, defects, _) returned plan {
+    any planner.make_plan(camera, defects, _) returned plan {
       were_read(camera, defects, camera_file, defects_file)
         and plan.is_right(camera, defects)
         and (any io.save(_, saved, _) returned _ { saved == plan.written.file })
@@ -207,7 +208,7 @@ fn write(
 
   // The warnings are about the file that was saved too, and a report that fails doesn't lose them.
   claim before warn(warnings) {
-    any boxes.make_plan(_, _, _) returned plan {
+    any planner.make_plan(_, _, _) returned plan {
       (any io.save(_, saved, _) returned _ { saved == plan.written.file })
         and warnings == report.margin_warnings(plan.written.shortfalls)
     }

@@ -1,5 +1,45 @@
-// Why protecting pixels that were already spared costs no others.
+// How two of `choose`'s answers compare: with and without a margin, and with and without the
+// protected areas.
 part of cover
+
+// A margin gives the same rectangles in the same order, each grown as far as it may be.
+pub proof fn margin_only_grows(area: Rect, defects: Defects, limit: Size, margin: Margin) {
+  require limit <= merge.half_batch
+  claim if choose(area, defects, limit, 0) is some(plain)
+      and choose(area, defects, limit, margin) is some(wide) {
+    wide.size == plain.size and every index, start in plain {
+      margins.is_grown(
+        wide[index].rect,
+        start.rect,
+        margin,
+        area,
+        bad_and_obstacles(area, defects).1,
+      )
+    }
+  }
+}
+
+// So whatever the rectangles cover without a margin, they cover with one.
+pub proof fn margin_uncovers_nothing(area: Rect, defects: Defects, limit: Size, margin: Margin) {
+  require limit <= merge.half_batch
+  claim if choose(area, defects, limit, 0) is some(plain)
+      and choose(area, defects, limit, margin) is some(wide) {
+    covers_all(rects_of(wide), rects_of(plain))
+  }
+
+  margin_only_grows(area, defects, limit, margin)
+}
+
+// The rectangles that are said to be cut short are just those that were.
+pub proof fn cut_short_is_exact(area: Rect, defects: Defects, limit: Size, margin: Margin) {
+  require limit <= merge.half_batch
+  claim if choose(area, defects, limit, 0) is some(plain)
+      and choose(area, defects, limit, margin) is some(wide) {
+    wide.size == plain.size and every index, grown in wide {
+      grown.is_cut_short == margins.falls_short(grown.rect, plain[index].rect, margin, area)
+    }
+  }
+}
 
 // Protected areas cost nothing more if the rectangles for the bad pixels alone would spare them.
 pub proof fn sparing_is_free(area: Rect, defects: Defects, limit: Size) {
