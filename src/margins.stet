@@ -9,7 +9,11 @@ pub type Margin = Int where 0 <= it <= 65_535
 // would.
 pub data Grown { rect: Rect, is_cut_short: Bool }
 
-pub fn rects_of(grown: [Grown]) -> List<Rect> { grown.map(each => each.rect) }
+pub fn rects_of(grown: [Grown]) -> List<Rect> {
+  claim result.size == grown.size and every index, each in grown { result[index] == each.rect }
+
+  grown.map(each => each.rect)
+}
 
 // The rectangle has grown by at most the margin, onto no obstacle, and no side stopped needlessly.
 pub spec fn is_grown(grown: Rect, rect: Rect, margin: Int, area: Rect, obstacles: [Rect]) -> Bool {
