@@ -108,6 +108,7 @@ pub fn make_file(camera: Camera, defects: Defects, margin: Margin = 0) -> Writte
       }
     }
 
+    // The shortfalls so far are those of the amplifiers that are done.
     invariant shortfalls == shortfalls_on(camera.amplifiers[..index], defects, margin)
 
     // An amplifier is named only if no rectangles would do for it.

@@ -60,7 +60,6 @@ pub proof fn sparing_is_free(area: Rect, defects: Defects, limit: Size) {
     prove arrange(area, bad, [], limit) == rects_of(alone)
     prove arrange_with_and_without_obstacles(area, bad, obstacles, limit) == rects_of(chosen)
     prove rects_of(alone).all(rect => is_allowed(rect, area, obstacles))
-    prove count_covered(area, rects_of(chosen)) <= count_covered(area, rects_of(alone))
 
     // Both mask the same bad pixels, so the one that masks fewer pixels sacrifices fewer.
     masked_pixels_add_up(area, rects_of(alone), defects, limit)

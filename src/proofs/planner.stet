@@ -32,8 +32,10 @@ pub fn is_sparing_free(camera: Camera, defects: Defects, index: Size) -> ProofOn
   claim if succeeds { result }
 
   (alone, plan) = (make_plan(camera, Defects { bad: defects.bad }), make_plan(camera, defects))
-  prove decide(camera, Defects { bad: defects.bad }).1 == Defects { bad: defects.bad }
+
+  // Deciding only adds protected areas, and adds none if there are no boxes.
   prove decide(camera, defects).1.bad == defects.bad
+    and decide(camera, Defects { bad: defects.bad }).1 == Defects { bad: defects.bad }
   proof writer.sparing_is_free(
     alone.written.file,
     plan.written.file,
