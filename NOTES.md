@@ -21,12 +21,9 @@ None.
     that file would spare all of its protected areas and its kept and blind boxes.
 
 ## Other rules
-- The format in legacy/bpr.h sets the limits: 8 rectangles for each amplifier, 255 amplifiers, and
-  coordinates up to 65535.
 - Amplifiers may differ in size and have gaps between them, but can't overlap or share a name. One
   may be named `total`.
-- A bad pixel that's on no amplifier is a mistake, and so is a protected area or a box that touches
-  none.
+- A bad pixel that's on no amplifier is a mistake, and so is a protected area that touches none.
 - Lines end with LF or CR LF. Any other line break within a line is a mistake, even in a comment:
   a lone CR, a vertical tab, a form feed, U+0085, U+2028 or U+2029.
 - Defects and protected areas may repeat or overlap, and a pixel still counts once.
@@ -34,13 +31,12 @@ None.
   amplifier's name. A repeated name is reported at its second line.
 - A rank and --need's N are digits alone, like a coordinate: `007` is 7, and `+7` is a mistake. N has
   no upper limit.
-- A margin may cover bad pixels in a protected area or a kept box, since only good ones stop it.
-- A margin's warnings come between the save and the report, so they're printed even if the report
-  fails. A rectangle gets one even if another masks the rest of its rim.
+- A margin may cover bad pixels in a protected area or a spared box, since only good ones stop it.
+- `write` saves the file, then warns of margins, and then prints the report, so the warnings are printed
+  even if the report fails. A rectangle gets one even if another masks the rest of its rim.
 - A line with an unknown keyword is told all three forms. A `bad` or `protect` line with the wrong
   number of words is told just those two.
-- The number kept in --need's message leaves out blind boxes.
 - A list with no boxes gets no table of boxes, and keeps 0 of them, so `--need 1` exits with 4.
 - The order of the defect list's lines changes neither the new writer's file nor `write`'s report.
-- `write` refuses an --out that is one of its inputs, and saves the file before it prints the report.
+- `write` refuses an --out that is one of its inputs.
 - If the new writer refuses, `compare` prints just the old writer's rows, and exits with 1.
