@@ -133,7 +133,12 @@ fn is_blind(box: GuideBox, camera: Camera, bad: [Rect]) -> Bool {
     (x, y) => covers(useless, x, y),
     (x, y) => counting.is_on(camera.amplifiers, x, y) and not covers(bad, x, y),
   )
-  areas.count_covered(box.area, useless) >= box.area.pixel_count().ceil_div(2)
+  (useless_count, whole_count) = (areas.count_covered(box.area, useless), box.area.pixel_count())
+
+  // Each of the box's pixels is either useless, or a good one on an amplifier.
+  prove useless_count + count_on(camera.amplifiers, box.area, (x, y) => not covers(bad, x, y))
+    == whole_count
+  useless_count >= (whole_count + 1) / 2
 }
 
 // Each amplifier has its own slots, so only those that the box touches have a say.
